@@ -14,7 +14,11 @@ pub type Quantity = Int where it >= 0
 // compared, so they just have to share that unit.
 pub type Time = Int
 
-pub data Supply { quantity: Quantity, arrives: Time }
+// A supply is eligible from the time that it arrives to the time that it expires, including both.
+// One that expires before it arrives is never eligible.
+pub data Supply { quantity: Quantity, arrives: Time, expires: Time? = none }
+
+fn Supply.has_expired(self, now: Time) -> Bool { @expires is some(last) and last < now }
 
 pub data Demand { quantity: Quantity, time: Time }
 
@@ -24,8 +28,8 @@ pub type Order = oldest_first | newest_first
 // What one demand drew from one supply.
 pub data Portion { supply: Size, demand: Size, quantity: Quantity }
 
-// What became of a supply.
-pub data SupplyOutcome { remaining: Quantity }
+// What became of a supply. Whatever wasn't drawn has either all expired, or all remains.
+pub data SupplyOutcome { expired: Quantity, remaining: Quantity }
 
 // What became of a demand.
 pub data DemandOutcome { shortfall: Quantity }
@@ -36,16 +40,58 @@ pub data Allotment {
   // One for each supply and each demand, at the same position as in the lists that were passed.
   supplies: List<SupplyOutcome>,
   demands: List<DemandOutcome>,
+  // The time by which expiry was judged. It's none only if there was no demand and no `as_of`.
+  as_of: Time?,
+}
+
+pub type Problem = demand_after_as_of(Size)
+
+Problem is Shown {
+  fn text(self) -> Text {
+    match self {
+      :demand_after_as_of(demand) => "demand {demand} is later than as_of"
+    }
+  }
 }
 
 // Serves the demands by time, and those with the same time as they're listed. Each draws on the
 // supplies that are eligible at its time, in the given order, until it's met or they run out.
 // Neither list has to be sorted.
-pub fn zip(supplies: [Supply], demands: [Demand], order: Order = :oldest_first) -> Allotment {
+//
+// What's left of a supply counts as expired if it expired before `as_of`, which is the last
+// demand's time unless you give one, such as today.
+pub fn zip(
+  supplies: [Supply],
+  demands: [Demand],
+  order: Order = :oldest_first,
+  as_of: Time? = none,
+) -> Allotment fails Problem {
+  closing = closing_time(demands, as_of)
   ledger = walk(supplies, demands, order)
   Allotment {
     portions: ledger.portions,
-    supplies: ledger.left.map(remaining => SupplyOutcome { remaining }),
+    supplies: List.filled_by(supplies.size, at => settle(supplies[at], ledger.left[at], closing)),
     demands: ledger.needed.map(shortfall => DemandOutcome { shortfall }),
+    as_of: closing,
+  }
+}
+
+fn closing_time(demands: [Demand], as_of: Time?) -> Time? fails Problem {
+  given = as_of else return demands.map(demand => demand.time).max()
+
+  // Otherwise the result would mix two times: a supply could "remain" that this demand had to pass
+  // over because it had expired.
+  if demands.find_where(demand => demand.time > given) is some(late) {
+    fail :demand_after_as_of(late)
+  }
+
+  given
+}
+
+fn settle(supply: Supply, left: Quantity, closing: Time?) -> SupplyOutcome {
+  if closing is some(now) and supply.has_expired(now) {
+    SupplyOutcome { expired: left, remaining: 0 }
+  } else {
+    SupplyOutcome { expired: 0, remaining: left }
   }
 }

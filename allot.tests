@@ -1,4 +1,6 @@
-fn supply(quantity: Quantity, arrives: Time) -> Supply { Supply { quantity, arrives } }
+fn supply(quantity: Quantity, arrives: Time, expires: Time? = none) -> Supply {
+  Supply { quantity, arrives, expires }
+}
 
 fn demand(quantity: Quantity, time: Time) -> Demand { Demand { quantity, time } }
 
@@ -8,6 +10,8 @@ fn Allotment.cuts(self) -> List<(Int, Int, Int)> {
 }
 
 fn Allotment.shortfalls(self) -> List<Quantity> { @demands.map(outcome => outcome.shortfall) }
+
+fn Allotment.expired(self) -> List<Quantity> { @supplies.map(outcome => outcome.expired) }
 
 fn Allotment.remaining(self) -> List<Quantity> { @supplies.map(outcome => outcome.remaining) }
 
@@ -43,7 +47,7 @@ test "of two items with the same time, the one that's listed first is the older"
 }
 
 test "empty lists and zero quantities make no portions" {
-  expect zip([], []) == Allotment { portions: [], supplies: [], demands: [] }
+  expect zip([], []) == Allotment { portions: [], supplies: [], demands: [], as_of: none }
   expect zip([supply(4, 1)], []).remaining() == [4]
   expect zip([], [demand(4, 1)]).shortfalls() == [4]
   expect zip([supply(0, 1), supply(2, 1)], [demand(0, 1), demand(1, 1)]).cuts() == [(1, 1, 1)]
@@ -55,4 +59,38 @@ test "quantities may total more than an Int holds, and times may be any Int" {
   allotment = zip(supplies, [demand(most - 1, most), demand(most, most)])
   expect allotment.cuts() == [(1, 0, most - 1), (1, 1, 1), (0, 1, most - 1)]
   expect allotment.remaining() == [1, 0]
+}
+
+test "a supply is eligible from its arrival to its expiry, including both" {
+  allotment = zip([supply(10, 3, 5)], [demand(1, 2), demand(1, 3), demand(1, 5), demand(1, 6)])
+  expect allotment.shortfalls() == [1, 0, 0, 1]
+  expect allotment.expired() == [8] and allotment.remaining() == [0]
+}
+
+test "a supply that expires behind another is passed over when its turn comes" {
+  allotment = zip([supply(5, 1), supply(5, 2, 3), supply(5, 3)], [demand(1, 3), demand(6, 4)])
+  expect allotment.cuts() == [(0, 0, 1), (0, 1, 4), (2, 1, 2)]
+  expect allotment.expired() == [0, 5, 0] and allotment.remaining() == [0, 0, 3]
+}
+
+test "a supply that expires before it arrives is never drawn" {
+  allotment = zip([supply(5, 4, 2)], [demand(1, each(1..=5))], as_of: 5)
+  expect allotment.cuts() == [] and allotment.expired() == [5]
+}
+
+test "expiry is judged at the last demand, unless a later time is given" {
+  supplies = [supply(5, 1, 4), supply(6, 1, 7), supply(7, 20)]
+  demands = [demand(0, 4), demand(1, 2)]
+  expect zip(supplies, demands).as_of == 4
+  expect zip(supplies, demands).remaining() == [4, 6, 7]
+  expect zip(supplies, demands, as_of: 4) == zip(supplies, demands)
+  expect zip(supplies, demands, as_of: 7).expired() == [4, 0, 0]
+  expect zip(supplies, demands, as_of: 8).expired() == [4, 6, 0]
+  expect zip(supplies, []).expired() == [0, 0, 0]
+  expect zip(supplies, [], as_of: 5).expired() == [5, 0, 0]
+}
+
+test "a demand that's later than as_of is refused" {
+  expect zip([], [demand(1, 4), demand(1, 5)], as_of: 4) fails :demand_after_as_of(1)
+  expect "{Problem.demand_after_as_of(1)}" == "demand 1 is later than as_of"
 }

@@ -23,7 +23,7 @@ fn walk(supplies: [Supply], demands: [Demand], order: Order) -> Ledger {
     now = demands[demand].time
     shelf.receive(supplies, now)
     while ledger.needed[demand] > 0 {
-      supply = shelf.first_usable(ledger.left) else break
+      supply = shelf.first_usable(supplies, ledger.left, now) else break
       ledger.draw(supply, demand)
     }
   }
@@ -61,11 +61,12 @@ fn Shelf.receive(edit self, supplies: [Supply], now: Time) {
   }
 }
 
-// Returns the first stocked supply that can be drawn, and drops those ahead of it.
-fn Shelf.first_usable(edit self, left: [Quantity]) -> Size? {
+// Returns the first stocked supply that can be drawn, and drops those ahead of it. They're gone for
+// good, so `now` must never go back.
+fn Shelf.first_usable(edit self, supplies: [Supply], left: [Quantity], now: Time) -> Size? {
   while @stocked.peek() is some(place) {
     supply = @queue[place]
-    if left[supply] > 0 { return supply }
+    if left[supply] > 0 and not supplies[supply].has_expired(now) { return supply }
     @stocked.pop(is_lower)
   }
 
