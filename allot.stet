@@ -23,7 +23,22 @@ fn Supply.has_expired(self, now: Time) -> Bool { @expires is some(last) and last
 pub data Demand { quantity: Quantity, time: Time }
 
 // Which supply goes first. Of two that arrive together, the one that's listed first is the older.
-pub type Order = oldest_first | newest_first
+// The last two orders break their ties by taking the oldest first.
+pub type Order =
+  | oldest_first
+  | newest_first
+  // A supply with no expiry counts as expiring at the last Time there is.
+  | soonest_expiry_first
+  // The list has a rank for each supply, and the lowest goes first. `order_by` makes one.
+  | by_rank(List<Int>)
+
+// Makes a custom order from your own list, which has an item for each supply, at the same position.
+// The lowest key goes first, and supplies with equal keys go oldest first. A key can be a number, a
+// text or a tuple, as in `order_by(sacks, sack => (sack.is_sealed, -sack.price))`. Keys that have a
+// NaN go last, as they're listed.
+pub fn order_by<Item, Key: Ordered + Copy>(items: [Item], key: fn(Item) -> Key) -> Order {
+  :by_rank(ranks_of(items.map(key)))
+}
 
 // What one demand drew from one supply.
 pub data Portion { supply: Size, demand: Size, quantity: Quantity }
@@ -44,12 +59,19 @@ pub data Allotment {
   as_of: Time?,
 }
 
-pub type Problem = demand_after_as_of(Size)
+// Why `zip` refused its input.
+pub type Problem =
+  // Holds the position of the first such demand.
+  | demand_after_as_of(Size)
+  // Holds the number of ranks, and the number of supplies.
+  | wrong_rank_count(Size, Size)
 
 Problem is Shown {
   fn text(self) -> Text {
     match self {
       :demand_after_as_of(demand) => "demand {demand} is later than as_of"
+      :wrong_rank_count(ranks, supplies) =>
+        "each supply needs one rank, but the order has {ranks} and the list has {supplies}"
     }
   }
 }
@@ -66,6 +88,10 @@ pub fn zip(
   order: Order = :oldest_first,
   as_of: Time? = none,
 ) -> Allotment fails Problem {
+  if order is :by_rank(ranks) and ranks.size != supplies.size {
+    fail :wrong_rank_count(ranks.size, supplies.size)
+  }
+
   closing = closing_time(demands, as_of)
   ledger = walk(supplies, demands, order)
   Allotment {

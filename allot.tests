@@ -94,3 +94,50 @@ test "a demand that's later than as_of is refused" {
   expect zip([], [demand(1, 4), demand(1, 5)], as_of: 4) fails :demand_after_as_of(1)
   expect "{Problem.demand_after_as_of(1)}" == "demand 1 is later than as_of"
 }
+
+// The supplies' positions, in the order that one large demand draws them.
+fn drawn_in(order: Order, supplies: [Supply]) -> List<Size> {
+  zip(supplies, [demand(1000, 10)], order).portions.map(portion => portion.supply)
+}
+
+test "soonest expiry first leaves what keeps for last, and breaks ties by age" {
+  supplies = [supply(1, 0), supply(1, 3, 20), supply(1, 2, 20), supply(1, 4, 11), supply(1, 1, 9)]
+  expect drawn_in(:soonest_expiry_first, supplies) == [3, 2, 1, 0]
+}
+
+test "the lowest rank goes first, if it's eligible, and ties go by age" {
+  supplies = [supply(1, 3), supply(1, 2), supply(1, 4), supply(1, 11), supply(1, 2)]
+  expect drawn_in(:by_rank([7, 7, -1, -9, 7]), supplies) == [2, 1, 4, 0]
+}
+
+test "an order with too few or too many ranks is refused" {
+  expect zip([supply(1, 1)], [], :by_rank([])) fails :wrong_rank_count(0, 1)
+  expect zip([supply(1, 1)], [], :by_rank([1, 2])) fails :wrong_rank_count(2, 1)
+  expect "{Problem.wrong_rank_count(2, 1)}"
+    == "each supply needs one rank, but the order has 2 and the list has 1"
+}
+
+data Sack { mill: Text, price: Int, arrives: Time }
+
+test "a custom order can use any of the caller's fields" {
+  sacks = [
+    Sack { mill: "Weir", price: 30, arrives: 3 },
+    Sack { mill: "Abbey", price: 20, arrives: 4 },
+    Sack { mill: "Weir", price: 30, arrives: 1 },
+    Sack { mill: "Abbey", price: 40, arrives: 5 },
+  ]
+
+  supplies = sacks.map(sack => supply(1, sack.arrives))
+  expect drawn_in(order_by(sacks, sack => -sack.price), supplies) == [3, 2, 0, 1]
+  expect drawn_in(order_by(sacks, sack => sack.mill), supplies) == [1, 3, 2, 0]
+  expect drawn_in(order_by(sacks, sack => (sack.mill[..], -sack.price)), supplies) == [3, 1, 2, 0]
+}
+
+test "keys that are NaN go last, as they're listed" {
+  supplies = [supply(1, 4), supply(1, 3), supply(1, 2), supply(1, 1)]
+  expect drawn_in(order_by([0.0 / 0.0, 2.5, 0.0 / 0.0, -1.0], key => key), supplies) == [3, 1, 0, 2]
+}
+
+test "order_by ranks each item by how many keys are lower" (keys: List<(Bool, i8)>) {
+  expect order_by(keys, key => key) == :by_rank(keys.map(key => keys.count(other => other < key)))
+}
