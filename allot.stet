@@ -5,7 +5,7 @@
 
 pub module
 
-part ordering, walk
+part ordering, report, walk
 
 // A whole number of your smallest unit, such as grams or cents.
 pub type Quantity = Int where it >= 0
@@ -43,11 +43,11 @@ pub fn order_by<Item, Key: Ordered + Copy>(items: [Item], key: fn(Item) -> Key) 
 // What one demand drew from one supply.
 pub data Portion { supply: Size, demand: Size, quantity: Quantity }
 
-// What became of a supply. Whatever wasn't drawn has either all expired, or all remains.
-pub data SupplyOutcome { expired: Quantity, remaining: Quantity }
+// Where a supply went, in order. Whatever wasn't drawn has either all expired, or all remains.
+pub data SupplyOutcome { portions: List<Portion>, expired: Quantity, remaining: Quantity }
 
-// What became of a demand.
-pub data DemandOutcome { shortfall: Quantity }
+// What a demand drew, in order, and what it had to go without.
+pub data DemandOutcome { portions: List<Portion>, shortfall: Quantity }
 
 pub data Allotment {
   // In the order that they were drawn.
@@ -93,13 +93,7 @@ pub fn zip(
   }
 
   closing = closing_time(demands, as_of)
-  ledger = walk(supplies, demands, order)
-  Allotment {
-    portions: ledger.portions,
-    supplies: List.filled_by(supplies.size, at => settle(supplies[at], ledger.left[at], closing)),
-    demands: ledger.needed.map(shortfall => DemandOutcome { shortfall }),
-    as_of: closing,
-  }
+  report(walk(supplies, demands, order), supplies, closing)
 }
 
 fn closing_time(demands: [Demand], as_of: Time?) -> Time? fails Problem {
@@ -112,12 +106,4 @@ fn closing_time(demands: [Demand], as_of: Time?) -> Time? fails Problem {
   }
 
   given
-}
-
-fn settle(supply: Supply, left: Quantity, closing: Time?) -> SupplyOutcome {
-  if closing is some(now) and supply.has_expired(now) {
-    SupplyOutcome { expired: left, remaining: 0 }
-  } else {
-    SupplyOutcome { expired: 0, remaining: left }
-  }
 }
