@@ -5,7 +5,7 @@
 
 pub module
 
-part ordering, report, walk
+part ordering, report, rules, walk
 
 // A whole number of your smallest unit, such as grams or cents.
 pub type Quantity = Int where it >= 0
@@ -88,6 +88,13 @@ pub fn zip(
   order: Order = :oldest_first,
   as_of: Time? = none,
 ) -> Allotment fails Problem {
+  // rules.stet defines these terms.
+  claim fails == (not order.fits(supplies.size) or has_demand_after(demands, as_of))
+  claim if succeeds { result.adds_up(supplies, demands) }
+  claim if succeeds { result.is_traceable() }
+  claim if succeeds { result.judges_expiry(supplies) }
+  claim if succeeds { is_closing_time(result.as_of, as_of, demands) }
+
   if order is :by_rank(ranks) and ranks.size != supplies.size {
     fail :wrong_rank_count(ranks.size, supplies.size)
   }
@@ -97,6 +104,9 @@ pub fn zip(
 }
 
 fn closing_time(demands: [Demand], as_of: Time?) -> Time? fails Problem {
+  claim fails == has_demand_after(demands, as_of)
+  claim if succeeds { is_closing_time(result, as_of, demands) }
+
   given = as_of else return demands.map(demand => demand.time).max()
 
   // Otherwise the result would mix two times: a supply could "remain" that this demand had to pass

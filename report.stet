@@ -3,9 +3,32 @@
 part of allot
 
 fn report(take ledger: Ledger, supplies: [Supply], as_of: Time?) -> Allotment {
+  proved require ledger.left.size == supplies.size
+  proved require are_real(ledger.portions, supplies.size, ledger.needed.size)
+  claim result.portions == old ledger.portions and result.as_of == as_of
+  claim result.is_traceable() and result.judges_expiry(supplies)
+  claim result.demands.size == old ledger.needed.size
+  claim every at, outcome in result.demands { outcome.shortfall == (old ledger.needed)[at] }
+  claim every at, outcome in result.supplies {
+    outcome.expired + outcome.remaining == (old ledger.left)[at]
+  }
+
   var by_supply = List.filled_by(supplies.size, at => settle(supplies[at], ledger.left[at], as_of))
   var by_demand = ledger.needed.map(shortfall => DemandOutcome { portions: [], shortfall })
-  for portion in ledger.portions {
+  for done, portion in ledger.portions {
+    invariant by_supply.size == supplies.size and by_demand.size == ledger.needed.size
+    invariant every at, outcome in by_supply {
+      settled = settle(supplies[at], ledger.left[at], as_of)
+      outcome.portions == from_supply(ledger.portions[..done], at)
+        and outcome.expired == settled.expired
+        and outcome.remaining == settled.remaining
+    }
+
+    invariant every at, outcome in by_demand {
+      outcome.portions == for_demand(ledger.portions[..done], at)
+        and outcome.shortfall == ledger.needed[at]
+    }
+
     by_supply[portion.supply].portions.push(portion)
     by_demand[portion.demand].portions.push(portion)
   }

@@ -18,11 +18,17 @@ type Shelf {
 }
 
 fn walk(supplies: [Supply], demands: [Demand], order: Order) -> Ledger {
+  claim result.balances(supplies, demands)
+
   var shelf = Shelf.new(supplies, order), ledger = Ledger.new(supplies, demands)
   for demand in positions_by(demands.size, position => demands[position].time) {
+    invariant ledger.balances(supplies, demands)
+
     now = demands[demand].time
     shelf.receive(supplies, now)
     while ledger.needed[demand] > 0 {
+      invariant ledger.balances(supplies, demands)
+
       supply = shelf.first_usable(supplies, ledger.left, now) else break
       ledger.draw(supply, demand)
     }
@@ -32,6 +38,8 @@ fn walk(supplies: [Supply], demands: [Demand], order: Order) -> Ledger {
 }
 
 fn Ledger.new(supplies: [Supply], demands: [Demand]) -> Ledger {
+  claim result.balances(supplies, demands)
+
   Ledger {
     portions: [],
     left: supplies.map(supply => supply.quantity),
@@ -64,6 +72,8 @@ fn Shelf.receive(edit self, supplies: [Supply], now: Time) {
 // Returns the first stocked supply that can be drawn, and drops those ahead of it. They're gone for
 // good, so `now` must never go back.
 fn Shelf.first_usable(edit self, supplies: [Supply], left: [Quantity], now: Time) -> Size? {
+  claim if result is some(supply) { supply < left.size and left[supply] > 0 }
+
   while @stocked.peek() is some(place) {
     supply = @queue[place]
     if left[supply] > 0 and not supplies[supply].has_expired(now) { return supply }
@@ -74,3 +84,17 @@ fn Shelf.first_usable(edit self, supplies: [Supply], left: [Quantity], now: Time
 }
 
 fn is_lower(a: Size, b: Size) -> Bool { a < b }
+
+// The proofs above use these terms.
+
+spec fn Ledger.balances(self, supplies: [Supply], demands: [Demand]) -> Bool {
+  @left.size == supplies.size
+    and @needed.size == demands.size
+    and are_real(@portions, supplies.size, demands.size)
+    and (every at, left in @left {
+      total(from_supply(@portions, at)) + left == supplies[at].quantity
+    })
+    and every at, needed in @needed {
+      total(for_demand(@portions, at)) + needed == demands[at].quantity
+    }
+}

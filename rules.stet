@@ -1,0 +1,65 @@
+// The terms that the claims on `zip` are written in. They share no code with it.
+
+part of allot
+
+spec fn from_supply(portions: [Portion], supply: Int) -> [Portion] {
+  portions.filter(portion => portion.supply == supply)
+}
+
+spec fn for_demand(portions: [Portion], demand: Int) -> [Portion] {
+  portions.filter(portion => portion.demand == demand)
+}
+
+spec fn total(portions: [Portion]) -> Int { portions.sum(portion => portion.quantity) }
+
+// Each portion is of a real supply and a real demand, and none is empty.
+spec fn are_real(portions: [Portion], supply_count: Int, demand_count: Int) -> Bool {
+  every portion in portions {
+    portion.supply < supply_count and portion.demand < demand_count and portion.quantity > 0
+  }
+}
+
+// Each item lists just its own portions, in order.
+spec fn Allotment.is_traceable(self) -> Bool {
+  are_real(@portions, @supplies.size, @demands.size)
+    and (every at, outcome in @supplies { outcome.portions == from_supply(@portions, at) })
+    and every at, outcome in @demands { outcome.portions == for_demand(@portions, at) }
+}
+
+spec fn Allotment.adds_up(self, supplies: [Supply], demands: [Demand]) -> Bool {
+  @supplies.size == supplies.size
+    and @demands.size == demands.size
+    and (every at, outcome in @supplies {
+      total(outcome.portions) + outcome.expired + outcome.remaining == supplies[at].quantity
+    })
+    and every at, outcome in @demands {
+      total(outcome.portions) + outcome.shortfall == demands[at].quantity
+    }
+}
+
+// What's left of a supply is reported as expired if it expired before `as_of`, and else remains.
+spec fn Allotment.judges_expiry(self, supplies: [Supply]) -> Bool {
+  @supplies.size == supplies.size and every at, outcome in @supplies {
+    if supplies[at].expires is some(expiry) and @as_of is some(now) and now > expiry {
+      outcome.remaining == 0
+    } else {
+      outcome.expired == 0
+    }
+  }
+}
+
+// `as_of` is the time that was given, or else the last demand's.
+spec fn is_closing_time(as_of: Time?, given: Time?, demands: [Demand]) -> Bool {
+  if given is not none or demands.size == 0 { return as_of == given }
+  as_of is some(now)
+    and demands.any(demand => demand.time == now)
+    and demands.all(demand => demand.time <= now)
+}
+
+spec fn has_demand_after(demands: [Demand], as_of: Time?) -> Bool {
+  as_of is some(now) and demands.any(demand => demand.time > now)
+}
+
+spec fn Order.fits(self, supply_count: Int) -> Bool {
+  if self is :by_rank(ranks) { ranks.size == supply_count } else { true }
+}
