@@ -91,6 +91,8 @@ pub fn zip(
   // rules.stet defines these terms.
   claim fails == (not order.fits(supplies.size) or has_demand_after(demands, as_of))
   claim if succeeds { result.adds_up(supplies, demands) }
+  claim if succeeds { are_in_date(result.portions, supplies, demands) }
+  claim if succeeds { are_in_turn(result.portions, demands) }
   claim if succeeds { result.is_traceable() }
   claim if succeeds { result.judges_expiry(supplies) }
   claim if succeeds { is_closing_time(result.as_of, as_of, demands) }

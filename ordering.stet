@@ -4,14 +4,16 @@ part of allot
 
 // Returns the supplies' positions, starting with the one that goes first.
 fn drawing_order(supplies: [Supply], order: Order) -> List<Size> {
-  var queue = positions_by(supplies.size, supply => supplies[supply].arrives)
+  proved require order.fits(supplies.size)
+  claim has_each_position(result, supplies.size)
+
+  var queue = positions_by(supplies.map(supply => supply.arrives))
   match order {
     :oldest_first => {}
     :newest_first => queue.reverse()
-    // The sort is stable, so supplies that tie stay oldest first.
     :soonest_expiry_first =>
-      queue.sort_by_int(supply => supplies[supply].expires else Time.max_value())
-    :by_rank(ranks) => queue.sort_by_int(supply => ranks[supply])
+      sort_positions(edit queue, supplies.map(supply => supply.expires else Time.max_value()))
+    :by_rank(ranks) => sort_positions(edit queue, ranks)
   }
 
   queue
@@ -32,9 +34,46 @@ fn ranks_of<Key: Ordered + Copy>(keys: [Key]) -> List<Int> {
   ranks
 }
 
-// Returns the positions below `count`, lowest key first. Those with the same key stay in order.
-fn positions_by(count: Size, key: pure fn(Size) -> Int) -> List<Size> {
-  var positions = List.filled_by(count, position => Size(position))
-  positions.sort_by_int(key)
+// Returns the keys' positions, lowest key first. Those with the same key stay in order.
+fn positions_by(keys: [Int]) -> List<Size> {
+  claim has_each_position(result, keys.size)
+  claim every j in 0..result.size {
+    every i in 0..j {
+      keys[result[i]] < keys[result[j]]
+        or (keys[result[i]] == keys[result[j]] and result[i] < result[j])
+    }
+  }
+
+  var positions = List.filled_by(keys.size, position => Size(position))
+  prove every position in 0..keys.size { positions[position] == position }
+  sort_positions(edit positions, keys)
   positions
+}
+
+// Sorts positions by the keys that are at them. Those with the same key stay in order.
+fn sort_positions(edit positions: List<Size>, keys: [Int]) {
+  proved require has_each_position(positions, keys.size)
+  claim has_each_position(positions, keys.size)
+  claim every j in 0..positions.size {
+    every i in 0..j {
+      keys[positions[i]] < keys[positions[j]]
+        or (keys[positions[i]] == keys[positions[j]]
+          and appears_before(old positions, positions[i], positions[j]))
+    }
+  }
+
+  positions.sort_by_int(position => keys[position])
+  prove every j in 0..positions.size {
+    every i in 0..j {
+      if keys[positions[i]] == keys[positions[j]] {
+        appears_before(old positions, positions[i], positions[j])
+      }
+    }
+  }
+}
+
+spec fn has_each_position(positions: [Size], count: Size) -> Bool {
+  positions.size == count
+    and (every position in positions { position < count })
+    and every position in 0..count { positions.has(position) }
 }

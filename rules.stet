@@ -37,6 +37,31 @@ spec fn Allotment.adds_up(self, supplies: [Supply], demands: [Demand]) -> Bool {
     }
 }
 
+spec fn is_eligible(supply: Supply, time: Time) -> Bool {
+  supply.arrives <= time and if supply.expires is some(expiry) { time <= expiry } else { true }
+}
+
+spec fn are_in_date(portions: [Portion], supplies: [Supply], demands: [Demand]) -> Bool {
+  are_real(portions, supplies.size, demands.size) and every portion in portions {
+    is_eligible(supplies[portion.supply], demands[portion.demand].time)
+  }
+}
+
+spec fn is_earlier(demands: [Demand], a: Int, b: Int) -> Bool {
+  0 <= a < demands.size
+    and 0 <= b < demands.size
+    and (demands[a].time < demands[b].time or (demands[a].time == demands[b].time and a < b))
+}
+
+// No demand draws after a later one has.
+spec fn are_in_turn(portions: [Portion], demands: [Demand]) -> Bool {
+  every j in 0..portions.size {
+    every i in 0..j {
+      not is_earlier(demands, portions[j].demand, portions[i].demand)
+    }
+  }
+}
+
 // What's left of a supply is reported as expired if it expired before `as_of`, and else remains.
 spec fn Allotment.judges_expiry(self, supplies: [Supply]) -> Bool {
   @supplies.size == supplies.size and every at, outcome in @supplies {

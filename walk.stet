@@ -18,16 +18,29 @@ type Shelf {
 }
 
 fn walk(supplies: [Supply], demands: [Demand], order: Order) -> Ledger {
+  proved require order.fits(supplies.size)
   claim result.balances(supplies, demands)
+  claim are_in_date(result.portions, supplies, demands) and are_in_turn(result.portions, demands)
 
   var shelf = Shelf.new(supplies, order), ledger = Ledger.new(supplies, demands)
-  for demand in positions_by(demands.size, position => demands[position].time) {
+  turns = positions_by(demands.map(demand => demand.time))
+  for turn, demand in turns {
     invariant ledger.balances(supplies, demands)
+    invariant are_in_date(ledger.portions, supplies, demands)
+      and are_in_turn(ledger.portions, demands)
+    invariant if turn < turns.size {
+      shelf.has_only_arrived(supplies, demands[turns[turn]].time)
+        and every portion in ledger.portions { is_earlier(demands, portion.demand, turns[turn]) }
+    }
 
     now = demands[demand].time
     shelf.receive(supplies, now)
     while ledger.needed[demand] > 0 {
       invariant ledger.balances(supplies, demands)
+      invariant are_in_date(ledger.portions, supplies, demands)
+        and are_in_turn(ledger.portions, demands)
+      invariant shelf.has_only_arrived(supplies, now)
+      invariant every portion in ledger.portions { not is_earlier(demands, demand, portion.demand) }
 
       supply = shelf.first_usable(supplies, ledger.left, now) else break
       ledger.draw(supply, demand)
@@ -56,14 +69,22 @@ fn Ledger.draw(edit self, supply: Size, demand: Size) {
 }
 
 fn Shelf.new(supplies: [Supply], order: Order) -> Shelf {
+  proved require order.fits(supplies.size)
+  claim result.stocked.size == 0
+
   queue = drawing_order(supplies, order)
-  arrivals = positions_by(queue.size, place => supplies[queue[place]].arrives)
+  arrivals = positions_by(queue.map(supply => supplies[supply].arrives))
   Shelf { queue, arrivals }
 }
 
 // Stocks the supplies that have arrived by now.
 fn Shelf.receive(edit self, supplies: [Supply], now: Time) {
+  proved require @has_only_arrived(supplies, now)
+  claim @has_only_arrived(supplies, now)
+
   while @arrivals.get(@arrived) is some(place) and supplies[@queue[place]].arrives <= now {
+    invariant @has_only_arrived(supplies, now)
+
     @stocked.push(place, is_lower)
     @arrived += 1
   }
@@ -72,9 +93,13 @@ fn Shelf.receive(edit self, supplies: [Supply], now: Time) {
 // Returns the first stocked supply that can be drawn, and drops those ahead of it. They're gone for
 // good, so `now` must never go back.
 fn Shelf.first_usable(edit self, supplies: [Supply], left: [Quantity], now: Time) -> Size? {
-  claim if result is some(supply) { supply < left.size and left[supply] > 0 }
+  proved require @has_only_arrived(supplies, now)
+  claim @has_only_arrived(supplies, now)
+  claim if result is some(supply) { is_usable(supplies, left, supply, now) }
 
   while @stocked.peek() is some(place) {
+    invariant @has_only_arrived(supplies, now)
+
     supply = @queue[place]
     if left[supply] > 0 and not supplies[supply].has_expired(now) { return supply }
     @stocked.pop(is_lower)
@@ -97,4 +122,17 @@ spec fn Ledger.balances(self, supplies: [Supply], demands: [Demand]) -> Bool {
     and every at, needed in @needed {
       total(for_demand(@portions, at)) + needed == demands[at].quantity
     }
+}
+
+spec fn is_usable(supplies: [Supply], left: [Quantity], supply: Int, now: Time) -> Bool {
+  0 <= supply < supplies.size
+    and supply < left.size
+    and left[supply] > 0
+    and is_eligible(supplies[supply], now)
+}
+
+spec fn Shelf.has_only_arrived(self, supplies: [Supply], now: Time) -> Bool {
+  every place in @stocked.items() {
+    place < @queue.size and @queue[place] < supplies.size and supplies[@queue[place]].arrives <= now
+  }
 }
