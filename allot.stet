@@ -5,7 +5,7 @@
 
 pub module
 
-part ordering, report, rules, walk
+part ordering, report, rules, walk, proofs/invariants
 
 // A whole number of your smallest unit, such as grams or cents.
 pub type Quantity = Int where it >= 0
@@ -93,6 +93,7 @@ pub fn zip(
   claim if succeeds { result.adds_up(supplies, demands) }
   claim if succeeds { are_in_date(result.portions, supplies, demands) }
   claim if succeeds { are_in_turn(result.portions, demands) }
+  claim if succeeds { follow_order(result.portions, supplies, demands, order) }
   claim if succeeds { result.is_traceable() }
   claim if succeeds { result.judges_expiry(supplies) }
   claim if succeeds { is_closing_time(result.as_of, as_of, demands) }

@@ -5,7 +5,7 @@ part of allot
 // Returns the supplies' positions, starting with the one that goes first.
 fn drawing_order(supplies: [Supply], order: Order) -> List<Size> {
   proved require order.fits(supplies.size)
-  claim has_each_position(result, supplies.size)
+  claim has_each_position(result, supplies.size) and is_ranked(result, supplies, order)
 
   var queue = positions_by(supplies.map(supply => supply.arrives))
   match order {
@@ -70,10 +70,4 @@ fn sort_positions(edit positions: List<Size>, keys: [Int]) {
       }
     }
   }
-}
-
-spec fn has_each_position(positions: [Size], count: Size) -> Bool {
-  positions.size == count
-    and (every position in positions { position < count })
-    and every position in 0..count { positions.has(position) }
 }

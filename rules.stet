@@ -62,6 +62,48 @@ spec fn are_in_turn(portions: [Portion], demands: [Demand]) -> Bool {
   }
 }
 
+spec fn is_older(supplies: [Supply], a: Int, b: Int) -> Bool {
+  0 <= a < supplies.size
+    and 0 <= b < supplies.size
+    and (supplies[a].arrives < supplies[b].arrives
+      or (supplies[a].arrives == supplies[b].arrives and a < b))
+}
+
+// Whether supply `a` goes before supply `b`.
+spec fn is_ahead(order: Order, supplies: [Supply], a: Int, b: Int) -> Bool {
+  if not (0 <= a < supplies.size and 0 <= b < supplies.size and order.fits(supplies.size)) {
+    return false
+  }
+
+  match order {
+    :oldest_first => is_older(supplies, a, b)
+    :newest_first => is_older(supplies, b, a)
+    :soonest_expiry_first => {
+      a_expires = supplies[a].expires else Time.max_value()
+      b_expires = supplies[b].expires else Time.max_value()
+      a_expires < b_expires or (a_expires == b_expires and is_older(supplies, a, b))
+    }
+    :by_rank(ranks) => ranks[a] < ranks[b] or (ranks[a] == ranks[b] and is_older(supplies, a, b))
+  }
+}
+
+// Before each portion was drawn, every eligible supply ahead of its own had been drawn in full.
+spec fn follow_order(
+  portions: [Portion],
+  supplies: [Supply],
+  demands: [Demand],
+  order: Order,
+) -> Bool {
+  are_real(portions, supplies.size, demands.size) and every at, portion in portions {
+    every other, supply in supplies {
+      if is_ahead(order, supplies, other, portion.supply)
+          and is_eligible(supply, demands[portion.demand].time) {
+        total(from_supply(portions[..at], other)) == supply.quantity
+      }
+    }
+  }
+}
+
 // What's left of a supply is reported as expired if it expired before `as_of`, and else remains.
 spec fn Allotment.judges_expiry(self, supplies: [Supply]) -> Bool {
   @supplies.size == supplies.size and every at, outcome in @supplies {

@@ -19,31 +19,41 @@ type Shelf {
 
 fn walk(supplies: [Supply], demands: [Demand], order: Order) -> Ledger {
   proved require order.fits(supplies.size)
-  claim result.balances(supplies, demands)
-  claim are_in_date(result.portions, supplies, demands) and are_in_turn(result.portions, demands)
+  claim result.is_sound(supplies, demands, order)
 
   var shelf = Shelf.new(supplies, order), ledger = Ledger.new(supplies, demands)
   turns = positions_by(demands.map(demand => demand.time))
   for turn, demand in turns {
-    invariant ledger.balances(supplies, demands)
-    invariant are_in_date(ledger.portions, supplies, demands)
-      and are_in_turn(ledger.portions, demands)
+    invariant ledger.is_sound(supplies, demands, order) and is_ranked(shelf.queue, supplies, order)
     invariant if turn < turns.size {
-      shelf.has_only_arrived(supplies, demands[turns[turn]].time)
+      shelf.is_sound(supplies, ledger.left, demands[turns[turn]].time)
         and every portion in ledger.portions { is_earlier(demands, portion.demand, turns[turn]) }
     }
 
     now = demands[demand].time
     shelf.receive(supplies, now)
     while ledger.needed[demand] > 0 {
-      invariant ledger.balances(supplies, demands)
-      invariant are_in_date(ledger.portions, supplies, demands)
-        and are_in_turn(ledger.portions, demands)
-      invariant shelf.has_only_arrived(supplies, now)
+      invariant ledger.is_sound(supplies, demands, order)
+        and is_ranked(shelf.queue, supplies, order)
+      invariant shelf.is_sound(supplies, ledger.left, now) and shelf.has_received(supplies, now)
       invariant every portion in ledger.portions { not is_earlier(demands, demand, portion.demand) }
 
       supply = shelf.first_usable(supplies, ledger.left, now) else break
+      prove every other in 0..supplies.size {
+        if is_usable(supplies, ledger.left, other, now) {
+          not is_ahead(order, supplies, other, supply)
+        }
+      }
+
+      spec before = ledger
       ledger.draw(supply, demand)
+      proof drawing_follows_order(
+        before,
+        ledger.portions[before.portions.size],
+        supplies,
+        demands,
+        order,
+      )
     }
   }
 
@@ -70,7 +80,8 @@ fn Ledger.draw(edit self, supply: Size, demand: Size) {
 
 fn Shelf.new(supplies: [Supply], order: Order) -> Shelf {
   proved require order.fits(supplies.size)
-  claim result.stocked.size == 0
+  claim result.is_sorted(supplies) and is_ranked(result.queue, supplies, order)
+  claim result.arrived == 0 and result.stocked.size == 0
 
   queue = drawing_order(supplies, order)
   arrivals = positions_by(queue.map(supply => supplies[supply].arrives))
@@ -79,11 +90,16 @@ fn Shelf.new(supplies: [Supply], order: Order) -> Shelf {
 
 // Stocks the supplies that have arrived by now.
 fn Shelf.receive(edit self, supplies: [Supply], now: Time) {
-  proved require @has_only_arrived(supplies, now)
-  claim @has_only_arrived(supplies, now)
+  proved require @is_sorted(supplies) and @has_only_arrived(supplies, now)
+  claim @is_sorted(supplies) and @has_only_arrived(supplies, now) and @has_received(supplies, now)
+  claim @queue == old @queue and @arrivals == old @arrivals
+  claim every place in (old @stocked).items() { @stocked.items().has(place) }
+  claim every at in (old @arrived)..@arrived { @stocked.items().has(@arrivals[at]) }
 
   while @arrivals.get(@arrived) is some(place) and supplies[@queue[place]].arrives <= now {
-    invariant @has_only_arrived(supplies, now)
+    invariant @is_sorted(supplies) and @has_only_arrived(supplies, now)
+    invariant every kept in (old @stocked).items() { @stocked.items().has(kept) }
+    invariant every at in (old @arrived)..@arrived { @stocked.items().has(@arrivals[at]) }
 
     @stocked.push(place, is_lower)
     @arrived += 1
@@ -93,14 +109,20 @@ fn Shelf.receive(edit self, supplies: [Supply], now: Time) {
 // Returns the first stocked supply that can be drawn, and drops those ahead of it. They're gone for
 // good, so `now` must never go back.
 fn Shelf.first_usable(edit self, supplies: [Supply], left: [Quantity], now: Time) -> Size? {
-  proved require @has_only_arrived(supplies, now)
-  claim @has_only_arrived(supplies, now)
+  proved require @is_sound(supplies, left, now) and @has_received(supplies, now)
+  claim @is_sound(supplies, left, now) and @has_received(supplies, now) and @queue == old @queue
   claim if result is some(supply) { is_usable(supplies, left, supply, now) }
+  claim every place, other in @queue {
+    if is_usable(supplies, left, other, now) {
+      result is some(supply) and any first in 0..=place { @queue[first] == supply }
+    }
+  }
 
   while @stocked.peek() is some(place) {
-    invariant @has_only_arrived(supplies, now)
+    invariant @is_sound(supplies, left, now) and @has_received(supplies, now)
 
     supply = @queue[place]
+    proof heap_root_is_minimum(@stocked.items(), is_lower)
     if left[supply] > 0 and not supplies[supply].has_expired(now) { return supply }
     @stocked.pop(is_lower)
   }
@@ -109,30 +131,3 @@ fn Shelf.first_usable(edit self, supplies: [Supply], left: [Quantity], now: Time
 }
 
 fn is_lower(a: Size, b: Size) -> Bool { a < b }
-
-// The proofs above use these terms.
-
-spec fn Ledger.balances(self, supplies: [Supply], demands: [Demand]) -> Bool {
-  @left.size == supplies.size
-    and @needed.size == demands.size
-    and are_real(@portions, supplies.size, demands.size)
-    and (every at, left in @left {
-      total(from_supply(@portions, at)) + left == supplies[at].quantity
-    })
-    and every at, needed in @needed {
-      total(for_demand(@portions, at)) + needed == demands[at].quantity
-    }
-}
-
-spec fn is_usable(supplies: [Supply], left: [Quantity], supply: Int, now: Time) -> Bool {
-  0 <= supply < supplies.size
-    and supply < left.size
-    and left[supply] > 0
-    and is_eligible(supplies[supply], now)
-}
-
-spec fn Shelf.has_only_arrived(self, supplies: [Supply], now: Time) -> Bool {
-  every place in @stocked.items() {
-    place < @queue.size and @queue[place] < supplies.size and supplies[@queue[place]].arrives <= now
-  }
-}

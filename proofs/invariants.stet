@@ -1,0 +1,98 @@
+// What holds between the steps of a walk. Only the proofs use these.
+
+part of allot
+
+spec fn has_each_position(positions: [Size], count: Size) -> Bool {
+  positions.size == count
+    and (every position in positions { position < count })
+    and every position in 0..count { positions.has(position) }
+}
+
+spec fn is_ranked(queue: [Size], supplies: [Supply], order: Order) -> Bool {
+  every j in 0..queue.size {
+    every i in 0..j { is_ahead(order, supplies, queue[i], queue[j]) }
+  }
+}
+
+spec fn Ledger.balances(self, supplies: [Supply], demands: [Demand]) -> Bool {
+  @left.size == supplies.size
+    and @needed.size == demands.size
+    and are_real(@portions, supplies.size, demands.size)
+    and (every at, left in @left {
+      total(from_supply(@portions, at)) + left == supplies[at].quantity
+    })
+    and every at, needed in @needed {
+      total(for_demand(@portions, at)) + needed == demands[at].quantity
+    }
+}
+
+spec fn is_usable(supplies: [Supply], left: [Quantity], supply: Int, now: Time) -> Bool {
+  0 <= supply < supplies.size
+    and supply < left.size
+    and left[supply] > 0
+    and is_eligible(supplies[supply], now)
+}
+
+spec fn Shelf.has_only_arrived(self, supplies: [Supply], now: Time) -> Bool {
+  every place in @stocked.items() {
+    place < @queue.size and @queue[place] < supplies.size and supplies[@queue[place]].arrives <= now
+  }
+}
+
+spec fn Ledger.is_sound(self, supplies: [Supply], demands: [Demand], order: Order) -> Bool {
+  @balances(supplies, demands)
+    and are_in_date(@portions, supplies, demands)
+    and are_in_turn(@portions, demands)
+    and follow_order(@portions, supplies, demands, order)
+}
+
+spec fn Shelf.is_sorted(self, supplies: [Supply]) -> Bool {
+  has_each_position(@queue, supplies.size)
+    and has_each_position(@arrivals, supplies.size)
+    and @arrived <= supplies.size
+    and is_heap(@stocked.items(), is_lower)
+    and every j in 0..@arrivals.size {
+      every i in 0..j {
+        supplies[@queue[@arrivals[i]]].arrives <= supplies[@queue[@arrivals[j]]].arrives
+      }
+    }
+}
+
+// The heap has nothing that's yet to arrive, and has dropped nothing that could still be drawn.
+spec fn Shelf.is_sound(self, supplies: [Supply], left: [Quantity], now: Time) -> Bool {
+  left.size == supplies.size
+    and @is_sorted(supplies)
+    and @has_only_arrived(supplies, now)
+    and every at in 0..@arrived {
+      supply = @queue[@arrivals[at]]
+      @stocked.items().has(@arrivals[at]) or left[supply] == 0 or supplies[supply].has_expired(now)
+    }
+}
+
+spec fn Shelf.has_received(self, supplies: [Supply], now: Time) -> Bool {
+  @is_sorted(supplies)
+    and every at in @arrived..@arrivals.size { supplies[@queue[@arrivals[at]]].arrives > now }
+}
+
+proof fn drawing_follows_order(
+  ledger: Ledger,
+  portion: Portion,
+  supplies: [Supply],
+  demands: [Demand],
+  order: Order,
+) {
+  require ledger.balances(supplies, demands),
+    follow_order(ledger.portions, supplies, demands, order)
+  require are_real([portion], supplies.size, demands.size)
+  require every other in 0..supplies.size {
+    if is_usable(supplies, ledger.left, other, demands[portion.demand].time) {
+      not is_ahead(order, supplies, other, portion.supply)
+    }
+  }
+
+  claim follow_order(ledger.portions + [portion], supplies, demands, order)
+
+  prove every at in 0..=ledger.portions.size {
+    (ledger.portions + [portion])[..at] == ledger.portions[..at]
+  }
+}
