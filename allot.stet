@@ -94,6 +94,8 @@ pub fn zip(
   claim if succeeds { are_in_date(result.portions, supplies, demands) }
   claim if succeeds { are_in_turn(result.portions, demands) }
   claim if succeeds { follow_order(result.portions, supplies, demands, order) }
+  claim if succeeds { result.has_no_needless_shortfall(supplies, demands) }
+  claim if succeeds { are_whole(result.portions) }
   claim if succeeds { result.is_traceable() }
   claim if succeeds { result.judges_expiry(supplies) }
   claim if succeeds { is_closing_time(result.as_of, as_of, demands) }

@@ -104,6 +104,30 @@ spec fn follow_order(
   }
 }
 
+// If a demand went short, none of what it could have used was left over, or went to a later demand.
+spec fn Allotment.has_no_needless_shortfall(self, supplies: [Supply], demands: [Demand]) -> Bool {
+  @supplies.size == supplies.size
+    and @demands.size == demands.size
+    and every short, demand in demands {
+      every at, outcome in @supplies {
+        if @demands[short].shortfall > 0 and is_eligible(supplies[at], demand.time) {
+          outcome.expired == 0 and outcome.remaining == 0 and every portion in @portions {
+            if portion.supply == at { not is_earlier(demands, short, portion.demand) }
+          }
+        }
+      }
+    }
+}
+
+// What one demand drew from one supply is a single portion.
+spec fn are_whole(portions: [Portion]) -> Bool {
+  every j in 0..portions.size {
+    every i in 0..j {
+      portions[i].supply != portions[j].supply or portions[i].demand != portions[j].demand
+    }
+  }
+}
+
 // What's left of a supply is reported as expired if it expired before `as_of`, and else remains.
 spec fn Allotment.judges_expiry(self, supplies: [Supply]) -> Bool {
   @supplies.size == supplies.size and every at, outcome in @supplies {

@@ -20,11 +20,13 @@ type Shelf {
 fn walk(supplies: [Supply], demands: [Demand], order: Order) -> Ledger {
   proved require order.fits(supplies.size)
   claim result.is_sound(supplies, demands, order)
+  claim every demand in 0..demands.size { result.has_served(demand, supplies, demands) }
 
   var shelf = Shelf.new(supplies, order), ledger = Ledger.new(supplies, demands)
   turns = positions_by(demands.map(demand => demand.time))
   for turn, demand in turns {
     invariant ledger.is_sound(supplies, demands, order) and is_ranked(shelf.queue, supplies, order)
+    invariant every done in 0..turn { ledger.has_served(turns[done], supplies, demands) }
     invariant if turn < turns.size {
       shelf.is_sound(supplies, ledger.left, demands[turns[turn]].time)
         and every portion in ledger.portions { is_earlier(demands, portion.demand, turns[turn]) }
@@ -35,6 +37,7 @@ fn walk(supplies: [Supply], demands: [Demand], order: Order) -> Ledger {
     while ledger.needed[demand] > 0 {
       invariant ledger.is_sound(supplies, demands, order)
         and is_ranked(shelf.queue, supplies, order)
+      invariant every done in 0..turn { ledger.has_served(turns[done], supplies, demands) }
       invariant shelf.is_sound(supplies, ledger.left, now) and shelf.has_received(supplies, now)
       invariant every portion in ledger.portions { not is_earlier(demands, demand, portion.demand) }
 
@@ -55,6 +58,8 @@ fn walk(supplies: [Supply], demands: [Demand], order: Order) -> Ledger {
         order,
       )
     }
+
+    prove ledger.has_served(demand, supplies, demands)
   }
 
   ledger

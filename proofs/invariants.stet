@@ -44,6 +44,22 @@ spec fn Ledger.is_sound(self, supplies: [Supply], demands: [Demand], order: Orde
     and are_in_date(@portions, supplies, demands)
     and are_in_turn(@portions, demands)
     and follow_order(@portions, supplies, demands, order)
+    and are_whole(@portions)
+    and every portion in @portions { @left[portion.supply] == 0 or @needed[portion.demand] == 0 }
+}
+
+// The demand has been met, or else all that it could use is gone, and not to a later demand.
+spec fn Ledger.has_served(self, demand: Int, supplies: [Supply], demands: [Demand]) -> Bool {
+  0 <= demand < demands.size
+    and @needed.size == demands.size
+    and @left.size == supplies.size
+    and every at, supply in supplies {
+      if @needed[demand] > 0 and is_eligible(supply, demands[demand].time) {
+        @left[at] == 0 and every portion in @portions {
+          if portion.supply == at { not is_earlier(demands, demand, portion.demand) }
+        }
+      }
+    }
 }
 
 spec fn Shelf.is_sorted(self, supplies: [Supply]) -> Bool {
