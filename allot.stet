@@ -88,6 +88,9 @@ pub fn zip(
   order: Order = :oldest_first,
   as_of: Time? = none,
 ) -> Allotment fails Problem {
+  claim terminates
+  claim never panics
+
   // rules.stet defines these terms.
   claim fails == (not order.fits(supplies.size) or has_demand_after(demands, as_of))
   claim if succeeds { result.adds_up(supplies, demands) }

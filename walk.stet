@@ -40,6 +40,7 @@ fn walk(supplies: [Supply], demands: [Demand], order: Order) -> Ledger {
       invariant every done in 0..turn { ledger.has_served(turns[done], supplies, demands) }
       invariant shelf.is_sound(supplies, ledger.left, now) and shelf.has_received(supplies, now)
       invariant every portion in ledger.portions { not is_earlier(demands, demand, portion.demand) }
+      decreases ledger.needed[demand]
 
       supply = shelf.first_usable(supplies, ledger.left, now) else break
       prove every other in 0..supplies.size {
