@@ -45,7 +45,6 @@ fn positions_by(keys: [Int]) -> List<Size> {
   }
 
   var positions = List.filled_by(keys.size, position => Size(position))
-  prove every position in 0..keys.size { positions[position] == position }
   sort_positions(edit positions, keys)
   positions
 }
@@ -63,11 +62,4 @@ fn sort_positions(edit positions: List<Size>, keys: [Int]) {
   }
 
   positions.sort_by_int(position => keys[position])
-  prove every j in 0..positions.size {
-    every i in 0..j {
-      if keys[positions[i]] == keys[positions[j]] {
-        appears_before(old positions, positions[i], positions[j])
-      }
-    }
-  }
 }

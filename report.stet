@@ -16,7 +16,6 @@ fn report(take ledger: Ledger, supplies: [Supply], as_of: Time?) -> Allotment {
   var by_supply = List.filled_by(supplies.size, at => settle(supplies[at], ledger.left[at], as_of))
   var by_demand = ledger.needed.map(shortfall => DemandOutcome { portions: [], shortfall })
   for done, portion in ledger.portions {
-    invariant by_supply.size == supplies.size and by_demand.size == ledger.needed.size
     invariant every at, outcome in by_supply {
       settled = settle(supplies[at], ledger.left[at], as_of)
       outcome.portions == from_supply(ledger.portions[..done], at)

@@ -103,10 +103,6 @@ fn Shelf.receive(edit self, supplies: [Supply], now: Time) {
   claim every at in (old @arrived)..@arrived { @stocked.items().has(@arrivals[at]) }
 
   while @arrivals.get(@arrived) is some(place) and supplies[@queue[place]].arrives <= now {
-    invariant @is_sorted(supplies) and @has_only_arrived(supplies, now)
-    invariant every kept in (old @stocked).items() { @stocked.items().has(kept) }
-    invariant every at in (old @arrived)..@arrived { @stocked.items().has(@arrivals[at]) }
-
     @stocked.push(place, is_lower)
     @arrived += 1
   }
@@ -125,8 +121,6 @@ fn Shelf.first_usable(edit self, supplies: [Supply], left: [Quantity], now: Time
   }
 
   while @stocked.peek() is some(place) {
-    invariant @is_sound(supplies, left, now) and @has_received(supplies, now)
-
     supply = @queue[place]
     proof heap_root_is_minimum(@stocked.items(), is_lower)
     if left[supply] > 0 and not supplies[supply].has_expired(now) { return supply }

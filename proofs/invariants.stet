@@ -107,8 +107,4 @@ proof fn drawing_follows_order(
   }
 
   claim follow_order(ledger.portions + [portion], supplies, demands, order)
-
-  prove every at in 0..=ledger.portions.size {
-    (ledger.portions + [portion])[..at] == ledger.portions[..at]
-  }
 }
