@@ -13,3 +13,10 @@
 4. No demand goes short while there's something that it could use, or because a later demand was served first.
 5. Good stock is never written off, and expired stock is never reported as remaining.
 6. Both sides tell the same story: each portion is listed under its supply and under its demand, and nowhere else.
+
+## Other rules
+- A supply that expires before it arrives is accepted, and never drawn.
+- A supply that hasn't arrived by `as_of` counts as remaining, unless its expiry has already passed.
+- With no demands and no `as_of`, nothing counts as expired.
+- In `:soonest_expiry_first`, a supply with no expiry counts as expiring at the largest Int.
+- In `order_by`, keys that have a NaN go last, as they're listed.
