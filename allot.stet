@@ -7,6 +7,8 @@ pub module
 
 part ordering, report, rules, walk, proofs/invariants
 
+must not panic
+
 // A whole number of your smallest unit, such as grams or cents.
 pub type Quantity = Int where it >= 0
 
