@@ -18,5 +18,6 @@
 - A supply that expires before it arrives is accepted, and never drawn.
 - A supply that hasn't arrived by `as_of` counts as remaining, unless its expiry has already passed.
 - With no demands and no `as_of`, nothing counts as expired.
+- If several demands are later than `as_of`, the failure names the one that's listed first. If the number of ranks is wrong too, that's reported instead.
 - In `:soonest_expiry_first`, a supply with no expiry counts as expiring at the largest Int.
 - In `order_by`, keys that have a NaN go last, as they're listed.

@@ -61,9 +61,9 @@ pub data Allotment {
   as_of: Time?,
 }
 
-// Why `zip` refused its input.
+// Why `zip` refused its input. If both apply, it reports the ranks.
 pub type Problem =
-  // Holds the position of the first such demand.
+  // Holds the position of the first such demand in the list, which may not be the earliest.
   | demand_after_as_of(Size)
   // Holds the number of ranks, and the number of supplies.
   | wrong_rank_count(Size, Size)
@@ -95,6 +95,12 @@ pub fn zip(
 
   // rules.stet defines these terms.
   claim fails == (not order.fits(supplies.size) or has_demand_after(demands, as_of))
+  claim if fails :demand_after_as_of(late) { is_first_late(late, demands, as_of) }
+  claim if fails :wrong_rank_count(rank_count, supply_count) {
+    order is :by_rank(ranks) and rank_count == ranks.size and supply_count == supplies.size
+  }
+
+  claim (fails :wrong_rank_count(_, _)) == not order.fits(supplies.size)
   claim if succeeds { result.adds_up(supplies, demands) }
   claim if succeeds { are_in_date(result.portions, supplies, demands) }
   claim if succeeds { are_in_turn(result.portions, demands) }
@@ -115,6 +121,10 @@ pub fn zip(
 
 fn closing_time(demands: [Demand], as_of: Time?) -> Time? fails Problem {
   claim fails == has_demand_after(demands, as_of)
+  claim if fails {
+    fails :demand_after_as_of(late) and is_first_late(late, demands, as_of)
+  }
+
   claim if succeeds { is_closing_time(result, as_of, demands) }
 
   given = as_of else return demands.map(demand => demand.time).max()

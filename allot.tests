@@ -95,6 +95,12 @@ test "a demand that's later than as_of is refused" {
   expect "{Problem.demand_after_as_of(1)}" == "demand 1 is later than as_of"
 }
 
+test "of several late demands, the one that's listed first is named" {
+  demands = [demand(1, 4), demand(0, 7), demand(1, 5), demand(1, 9), demand(1, 6)]
+  expect zip([], demands, as_of: 4) fails :demand_after_as_of(1)
+  expect zip([], demands, as_of: 7) fails :demand_after_as_of(3)
+}
+
 // The supplies' positions, in the order that one large demand draws them.
 fn drawn_in(order: Order, supplies: [Supply]) -> List<Size> {
   zip(supplies, [demand(1000, 10)], order).portions.map(portion => portion.supply)
@@ -115,6 +121,10 @@ test "an order with too few or too many ranks is refused" {
   expect zip([supply(1, 1)], [], :by_rank([1, 2])) fails :wrong_rank_count(2, 1)
   expect "{Problem.wrong_rank_count(2, 1)}"
     == "each supply needs one rank, but the order has 2 and the list has 1"
+}
+
+test "the wrong number of ranks is reported ahead of a late demand" {
+  expect zip([], [demand(1, 5)], :by_rank([1]), as_of: 4) fails :wrong_rank_count(1, 0)
 }
 
 data Sack { mill: Text, price: Int, arrives: Time }

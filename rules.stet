@@ -151,6 +151,14 @@ spec fn has_demand_after(demands: [Demand], as_of: Time?) -> Bool {
   as_of is some(now) and demands.any(demand => demand.time > now)
 }
 
+// The demand at `late` is later than `as_of`, and none that's listed before it is.
+spec fn is_first_late(late: Int, demands: [Demand], as_of: Time?) -> Bool {
+  as_of is some(now)
+    and 0 <= late < demands.size
+    and demands[late].time > now
+    and every at in 0..late { demands[at].time <= now }
+}
+
 spec fn Order.fits(self, supply_count: Int) -> Bool {
   if self is :by_rank(ranks) { ranks.size == supply_count } else { true }
 }
