@@ -5,7 +5,7 @@
 
 pub module
 
-part ordering, report, rules, walk, proofs/invariants
+part ordering, report, rules, walk, proofs/invariants, proofs/ranks
 
 must not panic
 
@@ -39,6 +39,12 @@ pub type Order =
 // text or a tuple, as in `order_by(sacks, sack => (sack.is_sealed, -sack.price))`. Keys that have a
 // NaN go last, as they're listed.
 pub fn order_by<Item, Key: Ordered + Copy>(items: [Item], key: fn(Item) -> Key) -> Order {
+  claim terminates
+  claim never panics
+
+  // rules.stet defines this term. proofs/ranks.stet says why `ranks_of` has no claim of its own.
+  claim result is :by_rank(ranks) and are_ranks_of(ranks, items.map(key)) by { unfold ranks_of }
+
   :by_rank(ranks_of(items.map(key)))
 }
 

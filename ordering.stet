@@ -21,11 +21,13 @@ fn drawing_order(supplies: [Supply], order: Order) -> List<Size> {
 
 // Returns how many of the keys are lower than each one.
 fn ranks_of<Key: Ordered + Copy>(keys: [Key]) -> List<Int> {
-  var positions = List.filled_by(keys.size, position => position)
+  var positions = List.filled_by(keys.size, position => Size(position))
   positions.sort_by(position => keys[position])
 
   var ranks = List.filled(keys.size, 0)
   for place in 1..positions.size {
+    invariant are_runs_ranked(ranks, positions, keys, min(place, keys.size))
+
     previous = positions[place - 1]
     current = positions[place]
     ranks[current] = if keys[current] == keys[previous] { ranks[previous] } else { place }

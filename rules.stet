@@ -87,6 +87,22 @@ spec fn is_ahead(order: Order, supplies: [Supply], a: Int, b: Int) -> Bool {
   }
 }
 
+// A key that has a NaN is the only kind that isn't equal to itself.
+spec fn has_nan<Key: Exact + Ordered>(key: Key) -> Bool { key != key }
+
+// Whether the key at `a` goes before the one at `b`. Those that have a NaN go last, as listed.
+spec fn has_lower_key<Key: Exact + Ordered>(keys: [Key], a: Int, b: Int) -> Bool {
+  if not (0 <= a < keys.size and 0 <= b < keys.size) { return false }
+  if has_nan(keys[a]) { has_nan(keys[b]) and a < b } else { has_nan(keys[b]) or keys[a] < keys[b] }
+}
+
+// Any two ranks compare as their keys do, so equal keys have the same rank.
+spec fn are_ranks_of<Key: Exact + Ordered>(ranks: [Int], keys: [Key]) -> Bool {
+  ranks.size == keys.size and every a in 0..keys.size {
+    every b in 0..keys.size { (ranks[a] < ranks[b]) == has_lower_key(keys, a, b) }
+  }
+}
+
 // Before each portion was drawn, every eligible supply ahead of its own had been drawn in full.
 spec fn follow_order(
   portions: [Portion],
