@@ -119,6 +119,40 @@ test "zip agrees with the model on long lists" {
   expect_agreement(sacks, batches, each(Rule.all), none)
 }
 
+// The supplies to pass in the next period.
+fn carried(supplies: [Supply], period: Allotment) -> List<Supply> {
+  List.filled_by(supplies.size, at => Supply {
+    ..supplies[at],
+    quantity: period.supplies[at].remaining,
+  })
+}
+
+fn renumbered(portions: [Portion], earlier_count: Size) -> List<Portion> {
+  portions.map(portion => Portion { ..portion, demand: portion.demand + earlier_count })
+}
+
+// Two periods' books as one, with the second's demands listed after the first's.
+fn joined(first: Allotment, second: Allotment) -> Allotment {
+  count = first.demands.size
+  supplies = List.filled_by(first.supplies.size, at => SupplyOutcome {
+    portions: first.supplies[at].portions + renumbered(second.supplies[at].portions, count),
+    expired: first.supplies[at].expired + second.supplies[at].expired,
+    remaining: second.supplies[at].remaining,
+  })
+
+  later = second.demands.map(outcome => DemandOutcome {
+    ..outcome,
+    portions: renumbered(outcome.portions, count),
+  })
+
+  Allotment {
+    portions: first.portions + renumbered(second.portions, count),
+    supplies,
+    demands: first.demands + later,
+    as_of: second.as_of else first.as_of,
+  }
+}
+
 test "what remains can be carried into the next period" (
   sacks: List<Sack>,
   batches: List<Batch>,
@@ -128,13 +162,53 @@ test "what remains can be carried into the next period" (
   order = order_of(rule, sacks)
   earlier = demands_of(batches.filter(batch => batch.day <= closing))
   later = demands_of(batches.filter(batch => batch.day > closing))
-  var supplies = supplies_of(sacks)
-  whole = allot.zip(supplies, earlier + later, order)
-
+  supplies = supplies_of(sacks)
   first = allot.zip(supplies, earlier, order, as_of: closing)
-  for at, outcome in first.supplies { supplies[at].quantity = outcome.remaining }
-  second = allot.zip(supplies, later, order)
 
-  renumbered = second.portions.map(cut => Portion { ..cut, demand: cut.demand + earlier.size })
-  expect whole.portions == first.portions + renumbered
+  ends: List<Int?> = [none, 4, 5]
+  for end in ends {
+    second = allot.zip(carried(supplies, first), later, order, end)
+
+    // A second period with no demands and no end doesn't move the time on.
+    as_of = if end is none and later.is_empty() { some(Int(closing)) } else { end }
+    expect joined(first, second) == allot.zip(supplies, earlier + later, order, as_of)
+  }
+}
+
+// Here periods can share a day, and each closes at its demand's time.
+test "a period for each demand gives the same books as one call" (
+  sacks: List<Sack>,
+  batches: List<Batch>,
+  rule: Rule,
+) {
+  order = order_of(rule, sacks)
+  supplies = supplies_of(sacks)
+  demands = demands_of(batches.sorted_by(batch => batch.day))
+  var books = allot.zip(supplies, [], order)
+  for at, demand in demands {
+    books = joined(books, allot.zip(carried(supplies, books), [demand], order))
+    expect books == allot.zip(supplies, demands[..at + 1], order)
+  }
+}
+
+test "stock that's carried over is drawn, kept or written off just once" {
+  supplies = [
+    Supply { quantity: 5, arrives: 1, expires: 2 },
+    Supply { quantity: 6, arrives: 1, expires: 3 },
+    Supply { quantity: 7, arrives: 5 },
+  ]
+
+  first = allot.zip(supplies, [Demand { quantity: 2, time: 2 }], as_of: 3)
+  expect first.supplies.map(outcome => (outcome.expired, outcome.remaining))
+    == [(3, 0), (0, 6), (0, 7)]
+
+  demands = [
+    Demand { quantity: 4, time: 3 },
+    Demand { quantity: 9, time: 4 },
+    Demand { quantity: 1, time: 5 },
+  ]
+  second = allot.zip(carried(supplies, first), demands)
+  expect second.demands.map(outcome => outcome.shortfall) == [0, 9, 0]
+  expect second.supplies.map(outcome => (outcome.expired, outcome.remaining))
+    == [(0, 0), (2, 0), (0, 6)]
 }
