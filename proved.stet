@@ -1,5 +1,5 @@
 // Laws about several calls. This file is only here for its proofs, and users can't import it.
-import ./allot { Allotment, Demand, Portion, Supply, Time }
+import ./allot { Allotment, Demand, Order, Portion, Supply, Time }
 
 // A custom order, in terms of the caller's keys and not of ranks: before each portion was drawn,
 // every eligible supply with a lower key, or with the same key but older, had been drawn in full.
@@ -15,9 +15,8 @@ fn zip_by_keys<Key: Ordered + Copy>(
   claim if succeeds {
     keys.size == supplies.size and every at, portion in result.portions {
       every other, supply in supplies {
-        now = demands[portion.demand].time
         if goes_first(supplies, keys, other, portion.supply)
-            and supply.arrives <= now <= (supply.expires else now) {
+            and is_in_date(supply, demands[portion.demand].time) {
           drawn_from(result.portions[..at], other) == supply.quantity
         }
       }
@@ -56,4 +55,55 @@ pub fn zip_by_usual_keys(
   _ = zip_by_keys(supplies, demands, texts, as_of)
   _ = zip_by_keys(supplies, demands, flagged_ints, as_of)
   _ = zip_by_keys(supplies, demands, named_ints, as_of)
+}
+
+// Carries what remains into a second period, as README.md says to.
+pub fn zip_two_periods(
+  supplies: [Supply],
+  earlier: [Demand],
+  closing: Time,
+  later: [Demand],
+  end: Time?,
+  order: Order,
+) -> (Allotment, Allotment) {
+  require later.all(demand => demand.time >= closing)
+
+  // The second period is refused only for a demand that's after its end.
+  claim if allot.zip(supplies, earlier, order, closing) succeeds {
+    succeeds == later.all(demand => demand.time <= (end else demand.time))
+  }
+
+  // No stock is lost or counted twice between the periods.
+  claim if succeeds {
+    (first, second) = result
+    every at, supply in supplies {
+      drawn = drawn_from(first.portions, at) + drawn_from(second.portions, at)
+      expired = first.supplies[at].expired + second.supplies[at].expired
+      drawn + expired + second.supplies[at].remaining == supply.quantity
+    }
+  }
+
+  // A later demand goes short only if all that it could use was drawn, and none was written off.
+  claim if succeeds {
+    (first, second) = result
+    every short, demand in later {
+      every at, supply in supplies {
+        if second.demands[short].shortfall > 0 and is_in_date(supply, demand.time) {
+          drawn_from(first.portions, at) + drawn_from(second.portions, at) == supply.quantity
+        }
+      }
+    }
+  }
+
+  first = allot.zip(supplies, earlier, order, closing)
+  carried = List.filled_by(supplies.size, at => Supply {
+    ..supplies[at],
+    quantity: first.supplies[at].remaining,
+  })
+
+  (first, allot.zip(carried, later, order, end))
+}
+
+spec fn is_in_date(supply: Supply, now: Time) -> Bool {
+  supply.arrives <= now <= (supply.expires else now)
 }
