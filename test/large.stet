@@ -1,5 +1,6 @@
 // Zips a million supplies with a million demands, unsorted, in each order, and checks the sums and
-// the dates. A walk that searched the supplies for each demand would take hours.
+// the dates. A walk that searched the supplies for each demand would take hours. It also checks the
+// orders themselves, since the proofs take std's sorts and heap as given.
 import allot { Allotment, Demand, Order, Supply }
 import random
 
@@ -21,6 +22,33 @@ fn is_sound(allotment: Allotment, supplies: [Supply], demands: [Demand]) -> Bool
     now = demands[portion.demand].time
     supply.arrives <= now <= (supply.expires else now)
   })
+}
+
+// The supply with the lowest key should go first.
+fn key_of(order: Order, supplies: [Supply], at: Int) -> (Int, Int, Int) {
+  supply = supplies[at]
+  match order {
+    :oldest_first => (0, supply.arrives, at)
+    :newest_first => (0, -supply.arrives, -at)
+    :soonest_expiry_first => (supply.expires else Int.max_value(), supply.arrives, at)
+    :by_rank(_) => (-supply.quantity, supply.arrives, at)
+  }
+}
+
+// Has one demand draw all the supplies, once they've all arrived and before any has expired.
+fn draws_in_order(supplies: [Supply], order: Order) -> Bool {
+  stock =
+    supplies.map(supply => Supply { ..supply, expires: supply.expires.map(time => time + count) })
+  portions = allot.zip(stock, [Demand { quantity: Int.max_value(), time: count }], order).portions
+  keys = portions.map(portion => key_of(order, stock, portion.supply))
+  keys.size == stock.count(supply => supply.quantity > 0) and keys.is_sorted()
+}
+
+// Has all the demands draw on one supply.
+fn serves_in_turn(demands: [Demand]) -> Bool {
+  portions = allot.zip([Supply { quantity: Int.max_value(), arrives: 0 }], demands).portions
+  keys = portions.map(portion => (demands[portion.demand].time, portion.demand))
+  keys.size == demands.count(demand => demand.quantity > 0) and keys.is_sorted()
 }
 
 fn main() -> u8 {
@@ -47,6 +75,16 @@ fn main() -> u8 {
       Log.line("a sum or a date is wrong")
       return 1
     }
+
+    if not draws_in_order(supplies, order) {
+      Log.line("the supplies weren't drawn in order")
+      return 1
+    }
+  }
+
+  if not serves_in_turn(demands) {
+    Log.line("the demands weren't served in turn")
+    return 1
   }
 
   0
