@@ -33,6 +33,13 @@ test "newest first goes back to an opened supply once a newer one is used up" {
   expect allotment.cuts() == [(0, 0, 2), (1, 1, 4), (0, 1, 3)]
 }
 
+test "the default order is oldest first, whatever expires sooner" {
+  allotment = zip([supply(1, 2, 5), supply(1, 3), supply(1, 1, 9)], [demand(3, 4)])
+  expect allotment.cuts() == [(2, 0, 1), (0, 0, 1), (1, 0, 1)]
+}
+
+test "a negative number isn't a quantity" { expect Quantity.of(-1) is none and Quantity.of(0) == 0 }
+
 test "neither list has to be sorted" {
   allotment = zip([supply(2, 0), supply(2, -7)], [demand(3, 9), demand(3, 8)])
   expect allotment.cuts() == [(1, 1, 2), (0, 1, 1), (0, 0, 1)]
