@@ -122,6 +122,8 @@ fn Shelf.first_usable(edit self, supplies: [Supply], left: [Quantity], now: Time
 
   while @stocked.peek() is some(place) {
     supply = @queue[place]
+
+    // The heap's top is its lowest place, so no stocked supply is ahead of this one.
     proof heap_root_is_minimum(@stocked.items(), is_lower)
     if left[supply] > 0 and not supplies[supply].has_expired(now) { return supply }
     @stocked.pop(is_lower)
