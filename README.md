@@ -41,7 +41,7 @@ demo/main.stet is a longer program, with names and calendar dates.
 | `:by_rank([2, 0, 1])` | The one with the lowest rank, and then the oldest. The list has a rank for each supply. |
 | `allot.order_by(sacks, sack => -sack.quantity)` | The one with the lowest key, and then the oldest. The list can be your own records, one for each supply, and a key can be a number, a text or a tuple. |
 
-`zip` fails if a demand is later than `as_of`, or if the order doesn't have one rank for each supply.
+`zip` fails if a demand is later than `as_of`, or if the order doesn't have one rank for each supply. The failure holds the position of the first late demand in your list, or the two counts.
 
 ## What you get
 | Field | What it holds |
@@ -51,7 +51,7 @@ demo/main.stet is a longer program, with names and calendar dates.
 | `demands[i]` | That demand's `portions`, and its `shortfall` |
 | `as_of` | The time by which expiry was judged |
 
-To go on in a later period, pass each supply again with its `remaining` as its quantity.
+To go on in a later period, pass each supply again with its `remaining` as its quantity, and demands that are no earlier than the last `as_of`. Pass the same order too, since one that's made again from the new quantities may differ. What has expired is reported only once, so add it up over the periods.
 
 The time grows as n log n. A million supplies and a million demands take about a second and 300 MB.
 
@@ -64,6 +64,22 @@ These hold for every call of `zip`. rules.stet spells them out.
 - Demands draw in time order. If one goes short, everything that it could have used went to it or to earlier demands.
 - A leftover is reported as expired if its supply expired before `as_of`, and otherwise as remaining.
 - Each item lists exactly its own portions. No portion is empty, and no two have the same supply and demand.
-- `zip` fails for just the two reasons above. It always ends and never panics, given enough memory.
+- `zip` fails for just the two reasons above, and its failure holds the right position or counts. It always ends and never panics, given enough memory.
 
-The proofs take the standard library's claims as given. That `order_by` turns your keys into the right ranks is only tested, and so are carrying stock into a later period and the speed. The tests also compare `zip` with a slow model that hands out one unit at a time.
+These take several calls. proved.stet spells them out.
+
+- With `order_by`, a supply is never touched while an eligible one with a lower key, or with the same key but older, has anything left. Keys that have a NaN go last, as they're listed. `order_by` always ends and never panics.
+- When stock is carried into a second period as described above, none is lost or counted twice. A demand in that period goes short only if all that it could have used was drawn.
+
+### Where the proofs stop
+- They take the standard library's claims as given, such as those of its sorts and its heap. It only assumes some of them.
+- `order_by` is proved for lists of `Int`, `F64`, `Text`, `(Bool, Int)` and `(Text, Int)` that are their own keys. Picking a key out of a record, and other types of key, run the same code but aren't covered in general. They're tested, with tuples of floats, lists and ordered records among the keys.
+- A negative quantity is caught at run time, as you build the item.
+
+### What's only tested
+- That carrying stock over any number of periods gives the very same portions, shortfalls, expired and remaining as one call would.
+- That the default order is oldest first, and the wording of failures.
+- That the example above, and a program with unusual keys, can be released from another project.
+- That a million supplies and a million demands finish, in the right order. The time and memory above were measured by hand, and no test holds them to those figures.
+
+The tests also compare `zip` with a slow model that hands out one unit at a time.
