@@ -47,3 +47,15 @@ fn main() {
 }
 END
 expect_output '[2, 1, 0]' '[1, 2, 0]' '[0, 2, 1]'
+
+cat > src/main.stet <<'END'
+import local/allot { Demand, Supply }
+
+must not panic
+
+fn main() {
+  week = allot.zip([Supply { quantity: 5, arrives: 1 }], [Demand { quantity: 3, time: 2 }])
+  Console.print("{week.portions.size}")
+}
+END
+expect_output 1
