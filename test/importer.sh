@@ -1,7 +1,7 @@
 #!/bin/sh
-# Releases two programs that import the package, as a user would: the README's example, and one with
-# unusual keys. Such a release proves the guards in `order_by` again for its own types of key, so a
-# change here can break it while all of our own proofs pass.
+# Releases programs that import the package, as a user would: the README's example, one with unusual
+# keys, and some with `must` lines. Such a release proves for itself what it relies on, so a change
+# here can break it while all of our own proofs pass.
 set -eu
 
 package=$PWD
@@ -59,3 +59,44 @@ fn main() {
 }
 END
 expect_output 1
+
+# Whatever a program demands of its own release, it can still use all of the package, on input that
+# isn't known until it runs, and look up its own items by the positions that come back.
+cat > strict.txt <<'END'
+data Sack { mill: Text, supply: Supply }
+
+fn show(sacks: [Sack], demands: [Demand], order: Order, as_of: Time?) {
+  week = allot.zip(sacks.map(sack => sack.supply), demands, order, as_of) catch problem {
+    if problem is :demand_after_as_of(late) { Console.print("late at {demands[late].time}") }
+    Console.print("{problem}")
+    return
+  }
+
+  for cut in week.portions {
+    Console.print("{sacks[cut.supply].mill} at {demands[cut.demand].time}")
+  }
+
+  for at, sack in sacks { Console.print("{sack.mill} has {week.supplies[at].remaining}") }
+  for at, outcome in week.demands { Console.print("{outcome.shortfall} of {demands[at].quantity}") }
+}
+
+fn main() {
+  today = Env.args().size
+  sacks = [
+    Sack { mill: "Weir", supply: Supply { quantity: 5, arrives: -2 } },
+    Sack { mill: "Abbey", supply: Supply { quantity: 5, arrives: -1, expires: today } },
+  ]
+
+  demands = [Demand { quantity: 3, time: today }]
+  show(sacks, demands, allot.order_by(sacks, sack => sack.mill), none)
+  show(sacks, demands, :oldest_first, -1)
+}
+END
+
+for line in 'must not panic' 'must only panic explicitly' 'must terminate' 'must be proved'; do
+  echo "With $line:"
+  printf '%s\n\n' 'import local/allot { Demand, Order, Supply, Time }' "$line" |
+    cat - strict.txt > src/main.stet
+  expect_output 'Abbey at 0' 'Weir has 5' 'Abbey has 2' '0 of 3' \
+    'late at 0' 'demand 0 is later than as_of'
+done
