@@ -1,4 +1,7 @@
 // What holds between the steps of a walk. Only the proofs use these.
+//
+// They mustn't call our code, even a function as small as `is_lower`. An importer's proof would
+// assume that such a call returns, and its release would then refuse `must not panic`.
 
 part of allot
 
@@ -66,7 +69,7 @@ spec fn Shelf.is_sorted(self, supplies: [Supply]) -> Bool {
   has_each_position(@queue, supplies.size)
     and has_each_position(@arrivals, supplies.size)
     and @arrived <= supplies.size
-    and is_heap(@stocked.items(), is_lower)
+    and is_heap(@stocked.items(), (a, b) => a < b)
     and every j in 0..@arrivals.size {
       every i in 0..j {
         supplies[@queue[@arrivals[i]]].arrives <= supplies[@queue[@arrivals[j]]].arrives
@@ -81,7 +84,9 @@ spec fn Shelf.is_sound(self, supplies: [Supply], left: [Quantity], now: Time) ->
     and @has_only_arrived(supplies, now)
     and every at in 0..@arrived {
       supply = @queue[@arrivals[at]]
-      @stocked.items().has(@arrivals[at]) or left[supply] == 0 or supplies[supply].has_expired(now)
+      @stocked.items().has(@arrivals[at])
+        or left[supply] == 0
+        or (supplies[supply].expires is some(expiry) and expiry < now)
     }
 }
 
