@@ -53,6 +53,8 @@ demo/main.stet is a longer program, with names and calendar dates.
 
 To go on in a later period, pass each supply again with its `remaining` as its quantity, and demands that are no earlier than the last `as_of`. Pass the same order too, since one that's made again from the new quantities may differ. What has expired is reported only once, so add it up over the periods.
 
+List new deliveries after the supplies that you carry. A custom order then needs more ranks, so call `order_by` again on all of your records, with the carried ones' keys as they were. Don't join the ranks from two calls, since they don't compare.
+
 The time grows as n log n. A million supplies and a million demands take about a second and 300 MB.
 
 ## What's proved
@@ -77,7 +79,7 @@ These take several calls. proved.stet spells them out.
 - A negative quantity is caught at run time, as you build the item.
 
 ### What's only tested
-- That carrying stock over any number of periods gives the very same portions, shortfalls, expired and remaining as one call would.
+- That carrying stock over any number of periods gives the very same portions, shortfalls, expired and remaining as one call would. With new deliveries, that's tested over two periods.
 - That the default order is oldest first, and the wording of failures.
 - That the example above, and a program with unusual keys, can be released from another project.
 - That a million supplies and a million demands finish, in the right order. The time and memory above were measured by hand, and no test holds them to those figures.

@@ -175,6 +175,28 @@ test "what remains can be carried into the next period" (
   }
 }
 
+test "new deliveries can join the stock that's carried over" (
+  sacks: List<Sack>,
+  batches: List<Batch>,
+  rule: Rule,
+  closing: Day,
+) {
+  stock = sacks.filter(sack => sack.arrives <= closing)
+  deliveries = sacks.filter(sack => sack.arrives > closing)
+  earlier = demands_of(batches.filter(batch => batch.day <= closing))
+  later = demands_of(batches.filter(batch => batch.day > closing))
+  var first = allot.zip(supplies_of(stock), earlier, order_of(rule, stock), as_of: closing)
+
+  order = order_of(rule, stock + deliveries)
+  supplies = carried(supplies_of(stock), first) + supplies_of(deliveries)
+  second = allot.zip(supplies, later, order, as_of: 4)
+
+  // The first period's books have nothing on the deliveries.
+  first.supplies.grow_by(deliveries.size, SupplyOutcome { portions: [], expired: 0, remaining: 0 })
+  expect joined(first, second)
+    == allot.zip(supplies_of(stock + deliveries), earlier + later, order, as_of: 4)
+}
+
 // Here periods can share a day, and each closes at its demand's time.
 test "a period for each demand gives the same books as one call" (
   sacks: List<Sack>,
