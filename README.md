@@ -80,7 +80,7 @@ These take several calls. proved.stet spells them out.
 
 ### What's only tested
 - That carrying stock over any number of periods gives the very same portions, shortfalls, expired and remaining as one call would. With new deliveries, that's tested over two periods.
-- That the default order is oldest first, and the wording of failures.
+- That the default order is oldest first, that a supply has no expiry unless you give one, and the wording of failures.
 - That the example above, and a program with unusual keys, can be released from another project.
 - That a million supplies and a million demands finish, in the right order. The time and memory above were measured by hand, and no test holds them to those figures.
 

@@ -38,6 +38,11 @@ test "the default order is oldest first, whatever expires sooner" {
   expect allotment.cuts() == [(2, 0, 1), (0, 0, 1), (1, 0, 1)]
 }
 
+test "a supply that's given no expiry keeps for ever" {
+  allotment = zip([Supply { quantity: 5, arrives: 1 }], [demand(2, Int.max_value())])
+  expect allotment.cuts() == [(0, 0, 2)] and allotment.remaining() == [3]
+}
+
 test "a negative number isn't a quantity" { expect Quantity.of(-1) is none and Quantity.of(0) == 0 }
 
 test "neither list has to be sorted" {
