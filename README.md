@@ -51,6 +51,8 @@ demo/main.stet is a longer program, with names and calendar dates.
 | `demands[i]` | That demand's `portions`, and its `shortfall` |
 | `as_of` | The time by which expiry was judged |
 
+A supply that hasn't arrived by `as_of` is `remaining` too, unless its expiry has passed. So leave those out when you count the stock on hand.
+
 To go on in a later period, pass each supply again with its `remaining` as its quantity, and demands that are no earlier than the last `as_of`. Pass the same order too, since one that's made again from the new quantities may differ. What has expired is reported only once, so add it up over the periods.
 
 List new deliveries after the supplies that you carry. A custom order then needs more ranks, so call `order_by` again on all of your records, with the carried ones' keys as they were. Don't join the ranks from two calls, since they don't compare.
@@ -70,7 +72,7 @@ These hold for every call of `zip`. rules.stet spells them out.
 
 These take several calls. proved.stet spells them out.
 
-- With `order_by`, a supply is never touched while an eligible one with a lower key, or with the same key but older, has anything left. Keys that have a NaN go last, as they're listed. `order_by` always ends and never panics.
+- With `order_by`, a supply is never touched while an eligible one with a lower key, or with the same key but older, has anything left. Keys that have a NaN go last, as they're listed. `order_by` always ends and never panics, unless your key function hangs or panics, as `-sack.price` would for the lowest Int.
 - When stock is carried into a second period as described above, none is lost or counted twice. A demand in that period goes short only if all that it could have used was drawn.
 
 ### Where the proofs stop
@@ -81,7 +83,7 @@ These take several calls. proved.stet spells them out.
 ### What's only tested
 - That carrying stock over any number of periods gives the very same portions, shortfalls, expired and remaining as one call would. With new deliveries, that's tested over two periods.
 - That the default order is oldest first, that a supply has no expiry unless you give one, and the wording of failures.
-- That the example above, and a program with unusual keys, can be released from another project.
+- That the example above, and a program with unusual keys, can be released from another project. So can a program that says `must not panic`, `must only panic explicitly` or `must terminate`, and looks up its own items by the positions that `zip` returns.
 - That a million supplies and a million demands finish, in the right order. The time and memory above were measured by hand, and no test holds them to those figures.
 
 The tests also compare `zip` with a slow model that hands out one unit at a time.
