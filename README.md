@@ -73,7 +73,7 @@ These hold for every call of `zip`. rules.stet spells them out.
 These take several calls. proved.stet spells them out.
 
 - With `order_by`, a supply is never touched while an eligible one with a lower key, or with the same key but older, has anything left. Keys that have a NaN go last, as they're listed. `order_by` always ends and never panics, unless your key function hangs or panics, as `-sack.price` would for the lowest Int.
-- When stock is carried into a second period as described above, none is lost or counted twice. A demand in that period goes short only if all that it could have used was drawn.
+- When stock is carried into a second period as described above, with no new supplies listed, none is lost or counted twice. A demand in that period goes short only if all that it could have used was drawn.
 
 ### Where the proofs stop
 - They take the standard library's claims as given, such as those of its sorts and its heap. It only assumes some of them.
