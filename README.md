@@ -46,7 +46,7 @@ demo/main.stet is a longer program, with names and calendar dates.
 ## What you get
 | Field | What it holds |
 |-|-|
-| `portions` | Each portion's `supply`, `demand` and `quantity`, in the order that they were drawn |
+| `portions` | Each portion's `supply`, `demand`, `quantity` and `time`, in the order that they were drawn |
 | `supplies[i]` | That supply's `portions`, and how much of it has `expired` or is `remaining` |
 | `demands[i]` | That demand's `portions`, and its `shortfall` |
 | `as_of` | The time by which expiry was judged |

@@ -48,8 +48,8 @@ pub fn order_by<Item, Key: Ordered + Copy>(items: [Item], key: fn(Item) -> Key) 
   :by_rank(ranks_of(items.map(key)))
 }
 
-// What one demand drew from one supply.
-pub data Portion { supply: Size, demand: Size, quantity: Quantity }
+// What one demand drew from one supply, and when.
+pub data Portion { supply: Size, demand: Size, quantity: Quantity, time: Time }
 
 // Where a supply went, in order. Whatever wasn't drawn has either all expired, or all remains.
 pub data SupplyOutcome { portions: List<Portion>, expired: Quantity, remaining: Quantity }

@@ -167,9 +167,9 @@ test "order_by ranks each item by how many keys are lower" (keys: List<(Bool, i8
 test "a portion can be traced from its supply and from its demand" {
   supplies = [supply(25, 2), supply(25, 1), supply(25, 9)]
   allotment = zip(supplies, [demand(40, 4), demand(20, 3), demand(1, 0)])
-  first = Portion { supply: 1, demand: 1, quantity: 20 }
-  second = Portion { supply: 1, demand: 0, quantity: 5 }
-  third = Portion { supply: 0, demand: 0, quantity: 25 }
+  first = Portion { supply: 1, demand: 1, quantity: 20, time: 3 }
+  second = Portion { supply: 1, demand: 0, quantity: 5, time: 4 }
+  third = Portion { supply: 0, demand: 0, quantity: 25, time: 4 }
   expect allotment.portions == [first, second, third]
   expect allotment.supplies.map(outcome => outcome.portions) == [[third], [first, second], []]
   expect allotment.demands.map(outcome => outcome.portions) == [[second, third], [first], []]

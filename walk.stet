@@ -50,7 +50,7 @@ fn walk(supplies: [Supply], demands: [Demand], order: Order) -> Ledger {
       }
 
       spec before = ledger
-      ledger.draw(supply, demand)
+      ledger.draw(supply, demand, now)
       proof drawing_follows_order(
         before,
         ledger.portions[before.portions.size],
@@ -77,11 +77,11 @@ fn Ledger.new(supplies: [Supply], demands: [Demand]) -> Ledger {
 }
 
 // Draws all that it can, which either empties the supply or meets the demand.
-fn Ledger.draw(edit self, supply: Size, demand: Size) {
+fn Ledger.draw(edit self, supply: Size, demand: Size, time: Time) {
   quantity = min(@left[supply], @needed[demand])
   @left[supply] -= quantity
   @needed[demand] -= quantity
-  @portions.push(Portion { supply, demand, quantity })
+  @portions.push(Portion { supply, demand, quantity, time })
 }
 
 fn Shelf.new(supplies: [Supply], order: Order) -> Shelf {

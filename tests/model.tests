@@ -65,7 +65,7 @@ fn model_portions(sacks: [Sack], batches: [Batch], rule: Rule) -> List<Portion> 
         if same is some(at) {
           portions[at].quantity += 1
         } else {
-          portions.push(Portion { supply, demand, quantity: 1 })
+          portions.push(Portion { supply, demand, quantity: 1, time: day })
         }
       }
     }
