@@ -22,7 +22,11 @@ pub data Supply { quantity: Quantity, arrives: Time, expires: Time? = none }
 
 fn Supply.has_expired(self, now: Time) -> Bool { @expires is some(last) and last < now }
 
-pub data Demand { quantity: Quantity, time: Time }
+// A demand is open from its own time to its deadline, including both. With no deadline, it's open
+// only at its own time. To wait without end, give `Time.max_value()`.
+pub data Demand { quantity: Quantity, time: Time, deadline: Time? = none }
+
+fn Demand.open_until(self) -> Time { @deadline else @time }
 
 // Which supply goes first. Of two that arrive together, the one that's listed first is the older.
 // The last two orders break their ties by taking the oldest first.
@@ -63,7 +67,7 @@ pub data Allotment {
   // One for each supply and each demand, at the same position as in the lists that were passed.
   supplies: List<SupplyOutcome>,
   demands: List<DemandOutcome>,
-  // The time by which expiry was judged. It's none only if there was no demand and no `as_of`.
+  // The closing time. It's none only if there was no demand and no `as_of`.
   as_of: Time?,
 }
 
@@ -85,11 +89,12 @@ Problem is Shown {
 }
 
 // Serves the demands by time, and those with the same time as they're listed. Each draws on the
-// supplies that are eligible at its time, in the given order, until it's met or they run out.
-// Neither list has to be sorted.
+// supplies that are eligible at its time, in the given order, and then on later ones as they
+// arrive, until it's met or its deadline has passed. Neither list has to be sorted.
 //
-// What's left of a supply counts as expired if it expired before `as_of`, which is the last
-// demand's time unless you give one, such as today.
+// `as_of` is the closing time, such as today, and nothing is drawn after it. If you give none,
+// every supply may be drawn, and it's the latest time at which a demand came or a portion was
+// drawn. What's left of a supply counts as expired if it expired before then.
 pub fn zip(
   supplies: [Supply],
   demands: [Demand],
@@ -121,25 +126,19 @@ pub fn zip(
     fail :wrong_rank_count(ranks.size, supplies.size)
   }
 
-  closing = closing_time(demands, as_of)
-  report(walk(supplies, demands, order), supplies, closing)
-}
-
-fn closing_time(demands: [Demand], as_of: Time?) -> Time? fails Problem {
-  claim fails == has_demand_after(demands, as_of)
-  claim if fails {
-    fails :demand_after_as_of(late) and is_first_late(late, demands, as_of)
-  }
-
-  claim if succeeds { is_closing_time(result, as_of, demands) }
-
-  given = as_of else return demands.map(demand => demand.time).max()
-
   // Otherwise the result would mix two times: a supply could "remain" that this demand had to pass
   // over because it had expired.
-  if demands.find_where(demand => demand.time > given) is some(late) {
+  if as_of is some(given) and demands.find_where(demand => demand.time > given) is some(late) {
     fail :demand_after_as_of(late)
   }
 
-  given
+  ledger = walk(supplies, demands, order, as_of)
+  closing = as_of else latest_time(demands, ledger.portions)
+  report(ledger, supplies, closing)
+}
+
+// Returns the latest time at which a demand came or a portion was drawn.
+fn latest_time(demands: [Demand], portions: [Portion]) -> Time? {
+  came = try demands.map(demand => demand.time).max()
+  if portions.last() is some(last) { max(came, last.time) } else { came }
 }

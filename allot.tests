@@ -2,11 +2,18 @@ fn supply(quantity: Quantity, arrives: Time, expires: Time? = none) -> Supply {
   Supply { quantity, arrives, expires }
 }
 
-fn demand(quantity: Quantity, time: Time) -> Demand { Demand { quantity, time } }
+fn demand(quantity: Quantity, time: Time, deadline: Time? = none) -> Demand {
+  Demand { quantity, time, deadline }
+}
 
 // Each portion, as its supply, its demand and its quantity.
 fn Allotment.cuts(self) -> List<(Int, Int, Int)> {
   @portions.map(portion => (Int(portion.supply), Int(portion.demand), Int(portion.quantity)))
+}
+
+// The same, and when it was drawn.
+fn Allotment.timed_cuts(self) -> List<(Int, Int, Int, Int)> {
+  @portions.map(cut => (Int(cut.supply), Int(cut.demand), Int(cut.quantity), cut.time))
 }
 
 fn Allotment.shortfalls(self) -> List<Quantity> { @demands.map(outcome => outcome.shortfall) }
@@ -21,8 +28,8 @@ test "a batch draws on the end of one sack and the start of another" {
   expect allotment.shortfalls() == [0, 0] and allotment.remaining() == [0, 10]
 }
 
-test "a demand takes what there is, and a later delivery doesn't fill its shortfall" {
-  allotment = zip([supply(3, 5), supply(9, 6)], [demand(10, 5)])
+test "a demand that's given no deadline takes what there is, and doesn't wait" {
+  allotment = zip([supply(3, 5), supply(9, 6)], [Demand { quantity: 10, time: 5 }])
   expect allotment.cuts() == [(0, 0, 3)]
   expect allotment.shortfalls() == [7] and allotment.remaining() == [0, 9]
 }
@@ -173,4 +180,60 @@ test "a portion can be traced from its supply and from its demand" {
   expect allotment.portions == [first, second, third]
   expect allotment.supplies.map(outcome => outcome.portions) == [[third], [first, second], []]
   expect allotment.demands.map(outcome => outcome.portions) == [[second, third], [first], []]
+}
+
+test "a back order takes the rest from a delivery that comes by its deadline" {
+  supplies = [supply(10, 1), supply(25, 5)]
+  met = zip(supplies, [demand(30, 3, 5)])
+  expect met.timed_cuts() == [(0, 0, 10, 3), (1, 0, 20, 5)]
+  expect met.shortfalls() == [0] and met.remaining() == [0, 5] and met.as_of == 5
+
+  missed = zip(supplies, [demand(30, 3, 4)], as_of: 5)
+  expect missed.timed_cuts() == [(0, 0, 10, 3)]
+  expect missed.shortfalls() == [20] and missed.remaining() == [0, 25]
+}
+
+test "open demands are served by their own times, whatever their deadlines" {
+  demands = [demand(8, 5), demand(10, 2, 6), demand(5, 1, 9), demand(4, 3, 4)]
+  allotment = zip([supply(20, 5)], demands)
+  expect allotment.timed_cuts() == [(0, 2, 5, 5), (0, 1, 10, 5), (0, 0, 5, 5)]
+  expect allotment.shortfalls() == [3, 0, 0, 4] and allotment.remaining() == [0]
+  expect allotment.as_of == 5
+}
+
+test "a back order picks among all that arrives together, and doesn't wait for anything newer" {
+  supplies = [supply(4, 3), supply(4, 4), supply(4, 4), supply(4, 5)]
+  allotment = zip(supplies, [demand(10, 2, 9)], :newest_first)
+  expect allotment.timed_cuts() == [(0, 0, 4, 3), (2, 0, 4, 4), (1, 0, 2, 4)]
+  expect allotment.shortfalls() == [0] and allotment.remaining() == [0, 2, 0, 4]
+  expect allotment.as_of == 4
+}
+
+test "a back order draws on stock that comes and goes between two demands" {
+  supplies = [supply(6, 4, 3), supply(10, 5, 6), supply(3, 5, 5)]
+  allotment = zip(supplies, [demand(8, 1, 9), demand(2, 8)], :soonest_expiry_first, as_of: 9)
+  expect allotment.timed_cuts() == [(2, 0, 3, 5), (1, 0, 5, 5)]
+  expect allotment.expired() == [6, 5, 0] and allotment.remaining() == [0, 0, 0]
+  expect allotment.shortfalls() == [0, 2]
+}
+
+test "waiting without end doesn't put off the closing time" {
+  allotment = zip([supply(5, 4, 6), supply(7, 20)], [demand(2, 1, Time.max_value())])
+  expect allotment.timed_cuts() == [(0, 0, 2, 4)] and allotment.as_of == 4
+  expect allotment.remaining() == [3, 7] and allotment.expired() == [0, 0]
+  expect allotment.shortfalls() == [0]
+}
+
+test "nor does a delivery that has nothing to draw" {
+  allotment = zip([supply(1, 2), supply(0, 5), supply(4, 7, 6)], [demand(3, 1, 9)])
+  expect allotment.timed_cuts() == [(0, 0, 1, 2)] and allotment.as_of == 2
+  expect allotment.remaining() == [0, 0, 4]
+}
+
+test "a demand can wait from the first time there is to the last" {
+  first = Time.min_value()
+  last = Time.max_value()
+  allotment = zip([supply(1, last), supply(1, first)], [demand(3, first, last)])
+  expect allotment.timed_cuts() == [(1, 0, 1, first), (0, 0, 1, last)]
+  expect allotment.shortfalls() == [1] and allotment.as_of == last
 }

@@ -17,12 +17,16 @@ type Shelf {
   stocked: Heap<Size> = Heap(),
 }
 
-fn walk(supplies: [Supply], demands: [Demand], order: Order) -> Ledger {
+// A demand only waits while there's nothing to draw, and then it's first in line for whatever
+// comes. So each demand can be finished before the next one starts, and none has to be kept in a
+// queue.
+fn walk(supplies: [Supply], demands: [Demand], order: Order, as_of: Time?) -> Ledger {
   proved require order.fits(supplies.size)
   claim result.is_sound(supplies, demands, order)
   claim every demand in 0..demands.size { result.has_served(demand, supplies, demands) }
 
   var shelf = Shelf.new(supplies, order), ledger = Ledger.new(supplies, demands)
+  var now = Time.min_value()
   turns = positions_by(demands.map(demand => demand.time))
   for turn, demand in turns {
     invariant ledger.is_sound(supplies, demands, order) and is_ranked(shelf.queue, supplies, order)
@@ -32,7 +36,11 @@ fn walk(supplies: [Supply], demands: [Demand], order: Order) -> Ledger {
         and every portion in ledger.portions { is_earlier(demands, portion.demand, turns[turn]) }
     }
 
-    now = demands[demand].time
+    // An earlier demand may have waited past this one's time, or even past its deadline.
+    now = max(now, demands[demand].time)
+    last_chance = min(demands[demand].open_until(), as_of else Time.max_value())
+    if now > last_chance { continue }
+
     shelf.receive(supplies, now)
     while ledger.needed[demand] > 0 {
       invariant ledger.is_sound(supplies, demands, order)
@@ -40,9 +48,16 @@ fn walk(supplies: [Supply], demands: [Demand], order: Order) -> Ledger {
       invariant every done in 0..turn { ledger.has_served(turns[done], supplies, demands) }
       invariant shelf.is_sound(supplies, ledger.left, now) and shelf.has_received(supplies, now)
       invariant every portion in ledger.portions { not is_earlier(demands, demand, portion.demand) }
-      decreases ledger.needed[demand]
+      decreases (ledger.needed[demand], supplies.size - shelf.arrived)
 
-      supply = shelf.first_usable(supplies, ledger.left, now) else break
+      supply = shelf.first_usable(supplies, ledger.left, now) else {
+        arrival = shelf.next_arrival(supplies) else break
+        if arrival > last_chance { break }
+        now = arrival
+        shelf.receive(supplies, now)
+        continue
+      }
+
       prove every other in 0..supplies.size {
         if is_usable(supplies, ledger.left, other, now) {
           not is_ahead(order, supplies, other, supply)
@@ -106,6 +121,12 @@ fn Shelf.receive(edit self, supplies: [Supply], now: Time) {
     @stocked.push(place, is_lower)
     @arrived += 1
   }
+}
+
+// Returns the time at which the next supply arrives, of those that haven't been stocked.
+fn Shelf.next_arrival(self, supplies: [Supply]) -> Time? {
+  place = try @arrivals.get(@arrived)
+  supplies[@queue[place]].arrives
 }
 
 // Returns the first stocked supply that can be drawn, and drops those ahead of it. They're gone for

@@ -6,10 +6,11 @@ import random
 // With so few values, times and ranks often tie, and supplies often run out.
 type Amount = Int where 0 <= it <= 6
 type Day = Int where -1 <= it <= 4
+type Wait = Int where 0 <= it <= 4
 type Rank = Int where -1 <= it <= 1
 
 data Sack { amount: Amount, arrives: Day, expires: Day?, rank: Rank }
-data Batch { amount: Amount, day: Day }
+data Batch { amount: Amount, day: Day, wait: Wait? }
 
 type Rule = oldest | newest | soonest_expiry | ranked
 
@@ -18,7 +19,15 @@ fn supplies_of(sacks: [Sack]) -> List<Supply> {
 }
 
 fn demands_of(batches: [Batch]) -> List<Demand> {
-  batches.map(batch => Demand { quantity: batch.amount, time: batch.day })
+  batches.map(batch => Demand {
+    quantity: batch.amount,
+    time: batch.day,
+    deadline: batch.wait.map(wait => Int(batch.day) + wait),
+  })
+}
+
+fn without_waits(batches: [Batch]) -> List<Batch> {
+  batches.map(batch => Batch { ..batch, wait: none })
 }
 
 fn order_of(rule: Rule, sacks: [Sack]) -> Order {
@@ -47,12 +56,20 @@ fn taken_from(portions: [Portion], position: Int) -> Int {
   portions.filter(portion => portion.supply == position).sum(portion => portion.quantity)
 }
 
-fn model_portions(sacks: [Sack], batches: [Batch], rule: Rule) -> List<Portion> {
+fn given_to(portions: [Portion], position: Int) -> Int {
+  portions.filter(portion => portion.demand == position).sum(portion => portion.quantity)
+}
+
+fn is_open(batch: Batch, day: Int) -> Bool { batch.day <= day <= batch.day + (batch.wait else 0) }
+
+// Goes through the days, and on each one through all the batches that are open.
+fn model_portions(sacks: [Sack], batches: [Batch], rule: Rule, last_day: Int) -> List<Portion> {
+  line = List.filled_by(batches.size, at => Size(at)).sorted_by(at => (batches[at].day, at))
   var portions = List<Portion>()
-  for day in -1..=4 {
-    for demand, batch in batches {
-      if batch.day != day { continue }
-      for _ in 0..batch.amount {
+  for day in -1..=last_day {
+    for demand in line {
+      if not is_open(batches[demand], day) { continue }
+      for _ in given_to(portions, demand)..batches[demand].amount {
         usable = List.filled_by(sacks.size, at => Size(at)).filter(at => {
           sack = sacks[at]
           sack.arrives <= day
@@ -61,7 +78,8 @@ fn model_portions(sacks: [Sack], batches: [Batch], rule: Rule) -> List<Portion> 
         })
 
         supply = usable.min_by(at => model_key(rule, sacks[at], at)) else break
-        same = portions.find_where(portion => portion.supply == supply and portion.demand == demand)
+        same =
+          portions.find_where(cut => (cut.supply, cut.demand, cut.time) == (supply, demand, day))
         if same is some(at) {
           portions[at].quantity += 1
         } else {
@@ -75,8 +93,9 @@ fn model_portions(sacks: [Sack], batches: [Batch], rule: Rule) -> List<Portion> 
 }
 
 fn model(sacks: [Sack], batches: [Batch], rule: Rule, given: Int?) -> Allotment {
-  portions = model_portions(sacks, batches, rule)
-  as_of = given else batches.map(batch => Int(batch.day)).max()
+  portions = model_portions(sacks, batches, rule, given else 4)
+  days = batches.map(batch => Int(batch.day)) + portions.map(portion => portion.time)
+  as_of = given else days.max()
   supplies = List.filled_by(sacks.size, at => {
     left = sacks[at].amount - taken_from(portions, at)
     expired = if as_of is some(day) and is_spoiled(sacks[at], day) { left } else { 0 }
@@ -86,7 +105,7 @@ fn model(sacks: [Sack], batches: [Batch], rule: Rule, given: Int?) -> Allotment 
 
   demands = List.filled_by(batches.size, at => {
     own = portions.filter(portion => portion.demand == at)
-    shortfall = batches[at].amount - own.sum(portion => portion.quantity)
+    shortfall = batches[at].amount - given_to(portions, at)
     DemandOutcome { portions: own, shortfall }
   })
 
@@ -98,10 +117,13 @@ fn expect_agreement(sacks: [Sack], batches: [Batch], rule: Rule, as_of: Int?) {
   expect allotment == model(sacks, batches, rule, as_of)
 }
 
-test "zip agrees with the model" (sacks: List<Sack>, batches: List<Batch>) {
+test "zip agrees with the model" (sacks: List<Sack>, batches: List<Batch>, closing: Day) {
   for rule in Rule.all {
     expect_agreement(sacks, batches, rule, none)
     expect_agreement(sacks, batches, rule, 4)
+    expect_agreement(sacks, batches.filter(batch => batch.day <= closing), rule, closing)
+    expect_agreement(sacks, without_waits(batches), rule, none)
+    expect_agreement(sacks, without_waits(batches), rule, 4)
   }
 }
 
@@ -115,8 +137,15 @@ test "zip agrees with the model on long lists" {
     rank: rng.below(3) - 1,
   })
 
-  batches = List.filled_by(70, _ => Batch { amount: rng.below(3), day: rng.below(6) - 1 })
-  expect_agreement(sacks, batches, each(Rule.all), none)
+  batches = List.filled_by(70, _ => Batch {
+    amount: rng.below(3),
+    day: rng.below(6) - 1,
+    wait: if rng.below(3) == 0 { none } else { rng.below(5) },
+  })
+
+  rule = each(Rule.all)
+  expect_agreement(sacks, batches, rule, none)
+  expect_agreement(sacks, without_waits(batches), rule, none)
 }
 
 // The supplies to pass in the next period.
@@ -160,8 +189,8 @@ test "what remains can be carried into the next period" (
   closing: Day,
 ) {
   order = order_of(rule, sacks)
-  earlier = demands_of(batches.filter(batch => batch.day <= closing))
-  later = demands_of(batches.filter(batch => batch.day > closing))
+  earlier = demands_of(without_waits(batches).filter(batch => batch.day <= closing))
+  later = demands_of(without_waits(batches).filter(batch => batch.day > closing))
   supplies = supplies_of(sacks)
   first = allot.zip(supplies, earlier, order, as_of: closing)
 
@@ -183,8 +212,8 @@ test "new deliveries can join the stock that's carried over" (
 ) {
   stock = sacks.filter(sack => sack.arrives <= closing)
   deliveries = sacks.filter(sack => sack.arrives > closing)
-  earlier = demands_of(batches.filter(batch => batch.day <= closing))
-  later = demands_of(batches.filter(batch => batch.day > closing))
+  earlier = demands_of(without_waits(batches).filter(batch => batch.day <= closing))
+  later = demands_of(without_waits(batches).filter(batch => batch.day > closing))
   var first = allot.zip(supplies_of(stock), earlier, order_of(rule, stock), as_of: closing)
 
   order = order_of(rule, stock + deliveries)
@@ -205,7 +234,7 @@ test "a period for each demand gives the same books as one call" (
 ) {
   order = order_of(rule, sacks)
   supplies = supplies_of(sacks)
-  demands = demands_of(batches.sorted_by(batch => batch.day))
+  demands = demands_of(without_waits(batches).sorted_by(batch => batch.day))
   var books = allot.zip(supplies, [], order)
   for at, demand in demands {
     books = joined(books, allot.zip(carried(supplies, books), [demand], order))
