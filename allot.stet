@@ -58,8 +58,9 @@ pub data Portion { supply: Size, demand: Size, quantity: Quantity, time: Time }
 // Where a supply went, in order. Whatever wasn't drawn has either all expired, or all remains.
 pub data SupplyOutcome { portions: List<Portion>, expired: Quantity, remaining: Quantity }
 
-// What a demand drew, in order, and what it had to go without.
-pub data DemandOutcome { portions: List<Portion>, shortfall: Quantity }
+// What a demand drew, in order. Whatever it still needs is all waiting if its deadline is after the
+// closing time, and otherwise it's all shortfall.
+pub data DemandOutcome { portions: List<Portion>, shortfall: Quantity, waiting: Quantity }
 
 pub data Allotment {
   // In the order that they were drawn.
@@ -134,7 +135,7 @@ pub fn zip(
 
   ledger = walk(supplies, demands, order, as_of)
   closing = as_of else latest_time(demands, ledger.portions)
-  report(ledger, supplies, closing)
+  report(ledger, supplies, demands, closing)
 }
 
 // Returns the latest time at which a demand came or a portion was drawn.

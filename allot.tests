@@ -18,6 +18,8 @@ fn Allotment.timed_cuts(self) -> List<(Int, Int, Int, Int)> {
 
 fn Allotment.shortfalls(self) -> List<Quantity> { @demands.map(outcome => outcome.shortfall) }
 
+fn Allotment.waiting(self) -> List<Quantity> { @demands.map(outcome => outcome.waiting) }
+
 fn Allotment.expired(self) -> List<Quantity> { @supplies.map(outcome => outcome.expired) }
 
 fn Allotment.remaining(self) -> List<Quantity> { @supplies.map(outcome => outcome.remaining) }
@@ -32,6 +34,7 @@ test "a demand that's given no deadline takes what there is, and doesn't wait" {
   allotment = zip([supply(3, 5), supply(9, 6)], [Demand { quantity: 10, time: 5 }])
   expect allotment.cuts() == [(0, 0, 3)]
   expect allotment.shortfalls() == [7] and allotment.remaining() == [0, 9]
+  expect allotment.waiting() == [0]
 }
 
 test "newest first goes back to an opened supply once a newer one is used up" {
@@ -191,6 +194,7 @@ test "a back order takes the rest from a delivery that comes by its deadline" {
   missed = zip(supplies, [demand(30, 3, 4)], as_of: 5)
   expect missed.timed_cuts() == [(0, 0, 10, 3)]
   expect missed.shortfalls() == [20] and missed.remaining() == [0, 25]
+  expect met.waiting() == [0] and missed.waiting() == [0]
 }
 
 test "open demands are served by their own times, whatever their deadlines" {
@@ -198,7 +202,7 @@ test "open demands are served by their own times, whatever their deadlines" {
   allotment = zip([supply(20, 5)], demands)
   expect allotment.timed_cuts() == [(0, 2, 5, 5), (0, 1, 10, 5), (0, 0, 5, 5)]
   expect allotment.shortfalls() == [3, 0, 0, 4] and allotment.remaining() == [0]
-  expect allotment.as_of == 5
+  expect allotment.waiting() == [0, 0, 0, 0] and allotment.as_of == 5
 }
 
 test "a back order picks among all that arrives together, and doesn't wait for anything newer" {
@@ -227,7 +231,7 @@ test "waiting without end doesn't put off the closing time" {
 test "nor does a delivery that has nothing to draw" {
   allotment = zip([supply(1, 2), supply(0, 5), supply(4, 7, 6)], [demand(3, 1, 9)])
   expect allotment.timed_cuts() == [(0, 0, 1, 2)] and allotment.as_of == 2
-  expect allotment.remaining() == [0, 0, 4]
+  expect allotment.remaining() == [0, 0, 4] and allotment.waiting() == [2]
 }
 
 test "a demand can wait from the first time there is to the last" {
@@ -235,5 +239,22 @@ test "a demand can wait from the first time there is to the last" {
   last = Time.max_value()
   allotment = zip([supply(1, last), supply(1, first)], [demand(3, first, last)])
   expect allotment.timed_cuts() == [(1, 0, 1, first), (0, 0, 1, last)]
-  expect allotment.shortfalls() == [1] and allotment.as_of == last
+  expect allotment.shortfalls() == [1] and allotment.waiting() == [0] and allotment.as_of == last
+}
+
+test "what a demand still needs is waiting until the books close at its deadline" {
+  supplies = [supply(3, 1), supply(4, 5), supply(9, 7)]
+  demands = [demand(10, 2, 6)]
+  at_4 = zip(supplies, demands, as_of: 4)
+  expect at_4.timed_cuts() == [(0, 0, 3, 2)] and at_4.remaining() == [0, 4, 9]
+  expect at_4.waiting() == [7] and at_4.shortfalls() == [0]
+
+  at_5 = zip(supplies, demands, as_of: 5)
+  expect at_5.timed_cuts() == [(0, 0, 3, 2), (1, 0, 4, 5)] and at_5.remaining() == [0, 0, 9]
+  expect at_5.waiting() == [3] and at_5.shortfalls() == [0]
+  expect zip(supplies, demands) == at_5
+
+  later = zip(supplies, demands, as_of: each(6, 7))
+  expect later.portions == at_5.portions and later.remaining() == [0, 0, 9]
+  expect later.waiting() == [0] and later.shortfalls() == [3]
 }

@@ -2,30 +2,35 @@
 
 part of allot
 
-fn report(take ledger: Ledger, supplies: [Supply], as_of: Time?) -> Allotment {
-  proved require ledger.left.size == supplies.size
+fn report(take ledger: Ledger, supplies: [Supply], demands: [Demand], as_of: Time?) -> Allotment {
+  proved require ledger.left.size == supplies.size and ledger.needed.size == demands.size
   proved require are_real(ledger.portions, supplies.size, ledger.needed.size)
   claim result.portions == old ledger.portions and result.as_of == as_of
   claim result.is_traceable() and result.judges_expiry(supplies)
   claim result.demands.size == old ledger.needed.size
-  claim every at, outcome in result.demands { outcome.shortfall == (old ledger.needed)[at] }
+  claim every at, outcome in result.demands {
+    outcome.shortfall + outcome.waiting == (old ledger.needed)[at]
+  }
+
   claim every at, outcome in result.supplies {
     outcome.expired + outcome.remaining == (old ledger.left)[at]
   }
 
-  var by_supply = List.filled_by(supplies.size, at => settle(supplies[at], ledger.left[at], as_of))
-  var by_demand = ledger.needed.map(shortfall => DemandOutcome { portions: [], shortfall })
+  var by_supply = List.filled_by(supplies.size, at => supplies[at].settle(ledger.left[at], as_of))
+  var by_demand = List.filled_by(demands.size, at => demands[at].settle(ledger.needed[at], as_of))
   for done, portion in ledger.portions {
     invariant every at, outcome in by_supply {
-      settled = settle(supplies[at], ledger.left[at], as_of)
+      settled = supplies[at].settle(ledger.left[at], as_of)
       outcome.portions == from_supply(ledger.portions[..done], at)
         and outcome.expired == settled.expired
         and outcome.remaining == settled.remaining
     }
 
     invariant every at, outcome in by_demand {
+      settled = demands[at].settle(ledger.needed[at], as_of)
       outcome.portions == for_demand(ledger.portions[..done], at)
-        and outcome.shortfall == ledger.needed[at]
+        and outcome.shortfall == settled.shortfall
+        and outcome.waiting == settled.waiting
     }
 
     by_supply[portion.supply].portions.push(portion)
@@ -35,10 +40,18 @@ fn report(take ledger: Ledger, supplies: [Supply], as_of: Time?) -> Allotment {
   Allotment { portions: ledger.portions, supplies: by_supply, demands: by_demand, as_of }
 }
 
-fn settle(supply: Supply, left: Quantity, as_of: Time?) -> SupplyOutcome {
-  if as_of is some(now) and supply.has_expired(now) {
+fn Supply.settle(self, left: Quantity, as_of: Time?) -> SupplyOutcome {
+  if as_of is some(now) and @has_expired(now) {
     SupplyOutcome { portions: [], expired: left, remaining: 0 }
   } else {
     SupplyOutcome { portions: [], expired: 0, remaining: left }
+  }
+}
+
+fn Demand.settle(self, needed: Quantity, as_of: Time?) -> DemandOutcome {
+  if as_of is some(now) and @open_until() > now {
+    DemandOutcome { portions: [], shortfall: 0, waiting: needed }
+  } else {
+    DemandOutcome { portions: [], shortfall: needed, waiting: 0 }
   }
 }

@@ -105,8 +105,9 @@ fn model(sacks: [Sack], batches: [Batch], rule: Rule, given: Int?) -> Allotment 
 
   demands = List.filled_by(batches.size, at => {
     own = portions.filter(portion => portion.demand == at)
-    shortfall = batches[at].amount - given_to(portions, at)
-    DemandOutcome { portions: own, shortfall }
+    needed = batches[at].amount - given_to(portions, at)
+    waiting = if as_of is some(day) and is_open(batches[at], day + 1) { needed } else { 0 }
+    DemandOutcome { portions: own, shortfall: needed - waiting, waiting }
   })
 
   Allotment { portions, supplies, demands, as_of }
