@@ -72,12 +72,14 @@ pub data Allotment {
   as_of: Time?,
 }
 
-// Why `zip` refused its input. If both apply, it reports the ranks.
+// Why `zip` refused its input. If several apply, it reports the ranks first and a deadline last.
 pub type Problem =
   // Holds the position of the first such demand in the list, which may not be the earliest.
   | demand_after_as_of(Size)
   // Holds the number of ranks, and the number of supplies.
   | wrong_rank_count(Size, Size)
+  // Holds the position of the first demand in the list whose deadline is before its own time.
+  | deadline_before_demand(Size)
 
 Problem is Shown {
   fn text(self) -> Text {
@@ -85,6 +87,7 @@ Problem is Shown {
       :demand_after_as_of(demand) => "demand {demand} is later than as_of"
       :wrong_rank_count(ranks, supplies) =>
         "each supply needs one rank, but the order has {ranks} and the list has {supplies}"
+      :deadline_before_demand(demand) => "demand {demand} has a deadline before its own time"
     }
   }
 }
@@ -131,6 +134,10 @@ pub fn zip(
   // over because it had expired.
   if as_of is some(given) and demands.find_where(demand => demand.time > given) is some(late) {
     fail :demand_after_as_of(late)
+  }
+
+  if demands.find_where(demand => demand.open_until() < demand.time) is some(early) {
+    fail :deadline_before_demand(early)
   }
 
   ledger = walk(supplies, demands, order, as_of)

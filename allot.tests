@@ -258,3 +258,17 @@ test "what a demand still needs is waiting until the books close at its deadline
   expect later.portions == at_5.portions and later.remaining() == [0, 0, 9]
   expect later.waiting() == [0] and later.shortfalls() == [3]
 }
+
+test "a deadline before its demand's time is refused, even for a quantity of 0" {
+  demands = [demand(1, 1, 1), demand(0, 5, 4), demand(2, 3, 2)]
+  expect zip([], demands) fails :deadline_before_demand(1)
+  expect zip([], demands, as_of: 5) fails :deadline_before_demand(1)
+  expect "{Problem.deadline_before_demand(1)}" == "demand 1 has a deadline before its own time"
+}
+
+test "a late demand and the wrong number of ranks are both reported ahead of a deadline" {
+  demands = [demand(1, 1, 1), demand(0, 5, 4), demand(2, 3, 2)]
+  expect zip([], demands, as_of: 4) fails :demand_after_as_of(1)
+  expect zip([], [demand(2, 3, 2), demand(1, 5)], as_of: 4) fails :demand_after_as_of(1)
+  expect zip([], demands, :by_rank([1])) fails :wrong_rank_count(1, 0)
+}
