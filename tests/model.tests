@@ -157,51 +157,71 @@ fn carried(supplies: [Supply], period: Allotment) -> List<Supply> {
   })
 }
 
-fn renumbered(portions: [Portion], earlier_count: Size) -> List<Portion> {
-  portions.map(portion => Portion { ..portion, demand: portion.demand + earlier_count })
-}
-
-// Two periods' books as one, with the second's demands listed after the first's.
-fn joined(first: Allotment, second: Allotment) -> Allotment {
-  count = first.demands.size
-  supplies = List.filled_by(first.supplies.size, at => SupplyOutcome {
-    portions: first.supplies[at].portions + renumbered(second.supplies[at].portions, count),
-    expired: first.supplies[at].expired + second.supplies[at].expired,
-    remaining: second.supplies[at].remaining,
-  })
-
-  later = second.demands.map(outcome => DemandOutcome {
-    ..outcome,
-    portions: renumbered(outcome.portions, count),
-  })
-
-  Allotment {
-    portions: first.portions + renumbered(second.portions, count),
-    supplies,
-    demands: first.demands + later,
-    as_of: second.as_of else first.as_of,
+// Runs the next period as README.md says to, and adds it to the books. The lists have every item so
+// far, with its whole quantity, and those that the books have nothing on are new.
+fn continued(
+  take books: Allotment,
+  supplies: [Supply],
+  demands: [Demand],
+  order: Order,
+  end: Int?,
+) -> Allotment {
+  for supply in supplies[books.supplies.size..] {
+    books.supplies.push(SupplyOutcome { portions: [], expired: 0, remaining: supply.quantity })
   }
+
+  old_count = books.demands.size
+  for demand in demands[old_count..] {
+    books.demands.push(DemandOutcome { portions: [], shortfall: 0, waiting: demand.quantity })
+  }
+
+  positions = List.filled_by(demands.size, at => Size(at))
+  passed = positions.filter(at => at >= old_count or books.demands[at].waiting > 0)
+  orders = passed.map(at => Demand { ..demands[at], quantity: books.demands[at].waiting })
+  period = allot.zip(carried(supplies, books), orders, order, end)
+
+  books.portions += renumbered(period.portions, passed)
+  for at, outcome in period.supplies {
+    books.supplies[at].portions += renumbered(outcome.portions, passed)
+    books.supplies[at].expired += outcome.expired
+    books.supplies[at].remaining = outcome.remaining
+  }
+
+  for at, outcome in period.demands {
+    books.demands[passed[at]].portions += renumbered(outcome.portions, passed)
+    books.demands[passed[at]].shortfall += outcome.shortfall
+    books.demands[passed[at]].waiting = outcome.waiting
+  }
+
+  books.as_of = [books.as_of, period.as_of].filter_map(time => time).max()
+  books
 }
 
-test "what remains can be carried into the next period" (
+fn renumbered(portions: [Portion], positions: [Size]) -> List<Portion> {
+  portions.map(portion => Portion { ..portion, demand: positions[portion.demand] })
+}
+
+test "what remains and what's waiting can be carried into the next period" (
   sacks: List<Sack>,
   batches: List<Batch>,
   rule: Rule,
   closing: Day,
 ) {
   order = order_of(rule, sacks)
-  earlier = demands_of(without_waits(batches).filter(batch => batch.day <= closing))
-  later = demands_of(without_waits(batches).filter(batch => batch.day > closing))
+  earlier = demands_of(batches.filter(batch => batch.day <= closing))
+  later = demands_of(batches.filter(batch => batch.day > closing))
   supplies = supplies_of(sacks)
   first = allot.zip(supplies, earlier, order, as_of: closing)
 
   ends: List<Int?> = [none, 4, 5]
   for end in ends {
-    second = allot.zip(carried(supplies, first), later, order, end)
+    books = continued(first, supplies, earlier + later, order, end)
+    whole = allot.zip(supplies, earlier + later, order, end)
 
-    // A second period with no demands and no end doesn't move the time on.
-    as_of = if end is none and later.is_empty() { some(Int(closing)) } else { end }
-    expect joined(first, second) == allot.zip(supplies, earlier + later, order, as_of)
+    // If the second period has no end, and nothing happens in it, the time doesn't move on.
+    as_of = if whole.as_of is some(day) and day > closing { day } else { closing }
+    expect books.portions == whole.portions
+    expect books == allot.zip(supplies, earlier + later, order, as_of)
   }
 }
 
@@ -213,21 +233,18 @@ test "new deliveries can join the stock that's carried over" (
 ) {
   stock = sacks.filter(sack => sack.arrives <= closing)
   deliveries = sacks.filter(sack => sack.arrives > closing)
-  earlier = demands_of(without_waits(batches).filter(batch => batch.day <= closing))
-  later = demands_of(without_waits(batches).filter(batch => batch.day > closing))
-  var first = allot.zip(supplies_of(stock), earlier, order_of(rule, stock), as_of: closing)
+  earlier = demands_of(batches.filter(batch => batch.day <= closing))
+  later = demands_of(batches.filter(batch => batch.day > closing))
+  first = allot.zip(supplies_of(stock), earlier, order_of(rule, stock), as_of: closing)
 
   order = order_of(rule, stock + deliveries)
-  supplies = carried(supplies_of(stock), first) + supplies_of(deliveries)
-  second = allot.zip(supplies, later, order, as_of: 4)
-
-  // The first period's books have nothing on the deliveries.
-  first.supplies.grow_by(deliveries.size, SupplyOutcome { portions: [], expired: 0, remaining: 0 })
-  expect joined(first, second)
-    == allot.zip(supplies_of(stock + deliveries), earlier + later, order, as_of: 4)
+  supplies = supplies_of(stock + deliveries)
+  expect continued(first, supplies, earlier + later, order, 4)
+    == allot.zip(supplies, earlier + later, order, as_of: 4)
 }
 
-// Here periods can share a day, and each closes at its demand's time.
+// Here periods can share a day, and each closes at its demand's time. That has to be given if
+// demands can wait, or they would draw on later deliveries.
 test "a period for each demand gives the same books as one call" (
   sacks: List<Sack>,
   batches: List<Batch>,
@@ -235,12 +252,61 @@ test "a period for each demand gives the same books as one call" (
 ) {
   order = order_of(rule, sacks)
   supplies = supplies_of(sacks)
-  demands = demands_of(without_waits(batches).sorted_by(batch => batch.day))
-  var books = allot.zip(supplies, [], order)
-  for at, demand in demands {
-    books = joined(books, allot.zip(carried(supplies, books), [demand], order))
-    expect books == allot.zip(supplies, demands[..at + 1], order)
+  for can_wait in [false, true] {
+    sorted = batches.sorted_by(batch => batch.day)
+    demands = demands_of(if can_wait { sorted } else { without_waits(sorted) })
+    var books = allot.zip(supplies, [], order)
+    for at, demand in demands {
+      end = if can_wait { some(demand.time) } else { none }
+      books = continued(books, supplies, demands[..at + 1], order, end)
+      expect books == allot.zip(supplies, demands[..at + 1], order, end)
+    }
   }
+}
+
+// Each delivery is first listed on the day that it arrives, and a demand may be carried many times.
+test "a period for each day gives the same books as one call" (
+  sacks: List<Sack>,
+  batches: List<Batch>,
+  rule: Rule,
+) {
+  var books = allot.zip([], [])
+  for day in -1..=8 {
+    stock = sacks.sorted_by(sack => sack.arrives).filter(sack => sack.arrives <= day)
+    came = batches.sorted_by(batch => batch.day).filter(batch => batch.day <= day)
+    books = continued(books, supplies_of(stock), demands_of(came), order_of(rule, stock), day)
+    expect books == model(stock, came, rule, day)
+  }
+}
+
+test "a back order that's carried over goes ahead of a new order" {
+  sack = Supply { quantity: 3, arrives: 1 }
+  back_order = Demand { quantity: 10, time: 2, deadline: 8 }
+  first = allot.zip([sack], [back_order], as_of: 4)
+  expect first.portions == [Portion { supply: 0, demand: 0, quantity: 3, time: 2 }]
+  expect first.demands[0].waiting == 7 and first.supplies[0].remaining == 0
+
+  delivery = Supply { quantity: 9, arrives: 6 }
+  new_order = Demand { quantity: 5, time: 6 }
+  supplies = [Supply { ..sack, quantity: 0 }, delivery]
+  second = allot.zip(supplies, [Demand { ..back_order, quantity: 7 }, new_order], as_of: 9)
+  expect second.portions == [
+    Portion { supply: 1, demand: 0, quantity: 7, time: 6 },
+    Portion { supply: 1, demand: 1, quantity: 2, time: 6 },
+  ]
+
+  whole = allot.zip([sack, delivery], [back_order, new_order], as_of: 9)
+  expect whole.portions == first.portions + second.portions
+  for books in [second, whole] {
+    expect books.demands.map(outcome => (outcome.shortfall, outcome.waiting)) == [(0, 0), (3, 0)]
+  }
+}
+
+test "a period with no end, and nothing but a back order, closes at that order's own time" {
+  demands = [Demand { quantity: 7, time: 2, deadline: 8 }]
+  first = allot.zip([], demands, as_of: 4)
+  second = allot.zip([], demands)
+  expect second.as_of == 2 and second.demands == first.demands
 }
 
 test "stock that's carried over is drawn, kept or written off just once" {
