@@ -1,6 +1,7 @@
 // Zips a million supplies with a million demands, unsorted, in each order, and checks the sums and
-// the dates. A walk that searched the supplies for each demand would take hours. It also checks the
-// orders themselves, since the proofs take std's sorts and heap as given.
+// the dates. It does so with no deadlines, and again with every demand waiting at once. A walk that
+// searched the supplies for each demand, or the demands for each delivery, would take hours. It
+// also checks the orders themselves, since the proofs take std's sorts and heap as given.
 import allot { Allotment, Demand, Order, Supply }
 import random
 
@@ -14,13 +15,14 @@ fn is_sound(allotment: Allotment, supplies: [Supply], demands: [Demand]) -> Bool
 
   for at, outcome in allotment.demands {
     drawn = outcome.portions.sum(portion => portion.quantity)
-    if drawn + outcome.shortfall != demands[at].quantity { return false }
+    if drawn + outcome.shortfall + outcome.waiting != demands[at].quantity { return false }
   }
 
   allotment.portions.size > count and allotment.portions.all(portion => {
     supply = supplies[portion.supply]
-    now = demands[portion.demand].time
-    supply.arrives <= now <= (supply.expires else now)
+    demand = demands[portion.demand]
+    supply.arrives <= portion.time <= (supply.expires else portion.time)
+      and demand.time <= portion.time <= (demand.deadline else demand.time)
   })
 }
 
@@ -51,6 +53,20 @@ fn serves_in_turn(demands: [Demand]) -> Bool {
   keys.size == demands.count(demand => demand.quantity > 0) and keys.is_sorted()
 }
 
+// Has every demand wait through every delivery, none of which has anything in it.
+fn waits_in_vain(supplies: [Supply], demands: [Demand]) -> Bool {
+  empty = supplies.map(supply => Supply { ..supply, quantity: 0 })
+  outcomes = allot.zip(empty, demands).demands
+  outcomes.map(outcome => outcome.waiting) == demands.map(demand => demand.quantity)
+}
+
+fn zips_soundly(name: Str, supplies: [Supply], demands: [Demand], order: Order) -> Bool {
+  start = Clock.monotonic()
+  allotment = allot.zip(supplies, demands, order)
+  Console.print("{name}: {allotment.portions.size} portions in {Clock.monotonic() - start}")
+  is_sound(allotment, supplies, demands)
+}
+
 fn main() -> u8 {
   var rng = random.new(1)
   supplies = List.filled_by(count, _ => {
@@ -60,6 +76,14 @@ fn main() -> u8 {
   })
 
   demands = List.filled_by(count, _ => Demand { quantity: rng.below(100), time: rng.below(count) })
+
+  // These all come before the first delivery, and are still open when it arrives.
+  back_orders = demands.map(demand => Demand {
+    quantity: demand.quantity,
+    time: demand.time - count,
+    deadline: if rng.below(4) == 0 { Int.max_value() } else { rng.below(4 * count) },
+  })
+
   orders = [
     ("oldest first", Order.oldest_first),
     ("newest first", Order.newest_first),
@@ -68,10 +92,8 @@ fn main() -> u8 {
   ]
 
   for (name, order) in orders {
-    start = Clock.monotonic()
-    allotment = allot.zip(supplies, demands, order)
-    Console.print("{name}: {allotment.portions.size} portions in {Clock.monotonic() - start}")
-    if not is_sound(allotment, supplies, demands) {
+    if not zips_soundly(name, supplies, demands, order)
+        or not zips_soundly("{name}, all waiting", supplies, back_orders, order) {
       Log.line("a sum or a date is wrong")
       return 1
     }
@@ -82,8 +104,13 @@ fn main() -> u8 {
     }
   }
 
-  if not serves_in_turn(demands) {
+  if not serves_in_turn(demands) or not serves_in_turn(back_orders) {
     Log.line("the demands weren't served in turn")
+    return 1
+  }
+
+  if not waits_in_vain(supplies, back_orders) {
+    Log.line("a demand that drew nothing isn't waiting for all of its quantity")
     return 1
   }
 
