@@ -109,8 +109,15 @@ pub fn zip(
   claim never panics
 
   // rules.stet defines these terms.
-  claim fails == (not order.fits(supplies.size) or has_demand_after(demands, as_of))
+  claim fails
+    == (not order.fits(supplies.size)
+      or has_demand_after(demands, as_of)
+      or demands.any(demand => has_early_deadline(demand)))
   claim if fails :demand_after_as_of(late) { is_first_late(late, demands, as_of) }
+  claim if fails :deadline_before_demand(early) {
+    is_first_early(early, demands) and not has_demand_after(demands, as_of)
+  }
+
   claim if fails :wrong_rank_count(rank_count, supply_count) {
     order is :by_rank(ranks) and rank_count == ranks.size and supply_count == supplies.size
   }
@@ -118,13 +125,17 @@ pub fn zip(
   claim (fails :wrong_rank_count(_, _)) == not order.fits(supplies.size)
   claim if succeeds { result.adds_up(supplies, demands) }
   claim if succeeds { are_in_date(result.portions, supplies, demands) }
+  claim if succeeds { are_prompt(result.portions, supplies, demands) }
   claim if succeeds { are_in_turn(result.portions, demands) }
   claim if succeeds { follow_order(result.portions, supplies, demands, order) }
-  claim if succeeds { result.has_no_needless_shortfall(supplies, demands) }
+  claim if succeeds { result.has_no_needless_wait(supplies, demands, as_of) }
   claim if succeeds { are_whole(result.portions) }
   claim if succeeds { result.is_traceable() }
   claim if succeeds { result.judges_expiry(supplies) }
-  claim if succeeds { is_closing_time(result.as_of, as_of, demands) }
+  claim if succeeds { result.judges_waiting(demands) }
+  claim if succeeds {
+    is_closing_time(result.as_of, as_of, demands, result.portions)
+  }
 
   if order is :by_rank(ranks) and ranks.size != supplies.size {
     fail :wrong_rank_count(ranks.size, supplies.size)

@@ -10,13 +10,11 @@ fn zip_by_keys<Key: Ordered + Copy>(
   as_of: Time?,
 ) -> Allotment {
   claim succeeds
-    == (keys.size == supplies.size
-      and demands.all(demand => demand.time <= (as_of else demand.time)))
+    == (keys.size == supplies.size and demands.all(demand => is_accepted(demand, as_of)))
   claim if succeeds {
     keys.size == supplies.size and every at, portion in result.portions {
       every other, supply in supplies {
-        if goes_first(supplies, keys, other, portion.supply)
-            and is_in_date(supply, demands[portion.demand].time) {
+        if goes_first(supplies, keys, other, portion.supply) and is_in_date(supply, portion.time) {
           drawn_from(result.portions[..at], other) == supply.quantity
         }
       }
@@ -70,7 +68,7 @@ pub fn zip_two_periods(
 
   // The second period is refused only for a demand that's after its end.
   claim if allot.zip(supplies, earlier, order, closing) succeeds {
-    succeeds == later.all(demand => demand.time <= (end else demand.time))
+    succeeds == later.all(demand => is_accepted(demand, end))
   }
 
   // No stock is lost or counted twice between the periods.
@@ -106,4 +104,8 @@ pub fn zip_two_periods(
 
 spec fn is_in_date(supply: Supply, now: Time) -> Bool {
   supply.arrives <= now <= (supply.expires else now)
+}
+
+spec fn is_accepted(demand: Demand, as_of: Time?) -> Bool {
+  demand.time <= (as_of else demand.time) and demand.time <= (demand.deadline else demand.time)
 }

@@ -6,7 +6,7 @@ fn report(take ledger: Ledger, supplies: [Supply], demands: [Demand], as_of: Tim
   proved require ledger.left.size == supplies.size and ledger.needed.size == demands.size
   proved require are_real(ledger.portions, supplies.size, ledger.needed.size)
   claim result.portions == old ledger.portions and result.as_of == as_of
-  claim result.is_traceable() and result.judges_expiry(supplies)
+  claim result.is_traceable() and result.judges_expiry(supplies) and result.judges_waiting(demands)
   claim result.demands.size == old ledger.needed.size
   claim every at, outcome in result.demands {
     outcome.shortfall + outcome.waiting == (old ledger.needed)[at]
@@ -49,7 +49,7 @@ fn Supply.settle(self, left: Quantity, as_of: Time?) -> SupplyOutcome {
 }
 
 fn Demand.settle(self, needed: Quantity, as_of: Time?) -> DemandOutcome {
-  if as_of is some(now) and @open_until() > now {
+  if as_of is some(now) and @deadline is some(deadline) and deadline > now {
     DemandOutcome { portions: [], shortfall: 0, waiting: needed }
   } else {
     DemandOutcome { portions: [], shortfall: needed, waiting: 0 }

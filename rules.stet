@@ -33,7 +33,7 @@ spec fn Allotment.adds_up(self, supplies: [Supply], demands: [Demand]) -> Bool {
       total(outcome.portions) + outcome.expired + outcome.remaining == supplies[at].quantity
     })
     and every at, outcome in @demands {
-      total(outcome.portions) + outcome.shortfall == demands[at].quantity
+      total(outcome.portions) + outcome.shortfall + outcome.waiting == demands[at].quantity
     }
 }
 
@@ -41,9 +41,23 @@ spec fn is_eligible(supply: Supply, time: Time) -> Bool {
   supply.arrives <= time and if supply.expires is some(expiry) { time <= expiry } else { true }
 }
 
+spec fn is_open(demand: Demand, time: Time) -> Bool {
+  if demand.deadline is some(last) { demand.time <= time <= last } else { time == demand.time }
+}
+
+spec fn is_after(time: Time, as_of: Time?) -> Bool { as_of is some(closing) and time > closing }
+
 spec fn are_in_date(portions: [Portion], supplies: [Supply], demands: [Demand]) -> Bool {
   are_real(portions, supplies.size, demands.size) and every portion in portions {
-    is_eligible(supplies[portion.supply], demands[portion.demand].time)
+    is_eligible(supplies[portion.supply], portion.time)
+      and is_open(demands[portion.demand], portion.time)
+  }
+}
+
+// Each portion is drawn at its demand's own time, or else at the moment that its supply arrives.
+spec fn are_prompt(portions: [Portion], supplies: [Supply], demands: [Demand]) -> Bool {
+  are_real(portions, supplies.size, demands.size) and every portion in portions {
+    portion.time == max(demands[portion.demand].time, supplies[portion.supply].arrives)
   }
 }
 
@@ -53,11 +67,12 @@ spec fn is_earlier(demands: [Demand], a: Int, b: Int) -> Bool {
     and (demands[a].time < demands[b].time or (demands[a].time == demands[b].time and a < b))
 }
 
-// No demand draws after a later one has.
+// The portions are listed by time, and no demand draws after a later one has.
 spec fn are_in_turn(portions: [Portion], demands: [Demand]) -> Bool {
   every j in 0..portions.size {
     every i in 0..j {
-      not is_earlier(demands, portions[j].demand, portions[i].demand)
+      portions[i].time <= portions[j].time
+        and not is_earlier(demands, portions[j].demand, portions[i].demand)
     }
   }
 }
@@ -112,27 +127,51 @@ spec fn follow_order(
 ) -> Bool {
   are_real(portions, supplies.size, demands.size) and every at, portion in portions {
     every other, supply in supplies {
-      if is_ahead(order, supplies, other, portion.supply)
-          and is_eligible(supply, demands[portion.demand].time) {
+      if is_ahead(order, supplies, other, portion.supply) and is_eligible(supply, portion.time) {
         total(from_supply(portions[..at], other)) == supply.quantity
       }
     }
   }
 }
 
-// If a demand went short, none of what it could have used was left over, or went to a later demand.
-spec fn Allotment.has_no_needless_shortfall(self, supplies: [Supply], demands: [Demand]) -> Bool {
-  @supplies.size == supplies.size
-    and @demands.size == demands.size
-    and every short, demand in demands {
-      every at, outcome in @supplies {
-        if @demands[short].shortfall > 0 and is_eligible(supplies[at], demand.time) {
-          outcome.expired == 0 and outcome.remaining == 0 and every portion in @portions {
-            if portion.supply == at { not is_earlier(demands, short, portion.demand) }
+// The demand still needs something, once everything that's drawn at `time` has been.
+spec fn Allotment.is_unmet(self, demand: Int, time: Time) -> Bool {
+  0 <= demand < @demands.size
+    and (@demands[demand].shortfall > 0
+      or @demands[demand].waiting > 0
+      or any portion in @portions { portion.demand == demand and portion.time > time })
+}
+
+// The supply has nothing in it, once everything that's drawn at `time` has been.
+spec fn Allotment.is_used_up(self, supply: Int, time: Time) -> Bool {
+  0 <= supply < @supplies.size
+    and @supplies[supply].expired == 0
+    and @supplies[supply].remaining == 0
+    and every portion in @portions {
+      if portion.supply == supply { portion.time <= time }
+    }
+}
+
+// At any time when a demand is open and unmet, no eligible supply is left with stock in it, and no
+// later demand has drawn anything. If no closing time was given, that holds however late the time.
+spec fn Allotment.has_no_needless_wait(
+  self,
+  supplies: [Supply],
+  demands: [Demand],
+  given: Time?,
+) -> Bool {
+  every unmet, demand in demands {
+    every time: Time {
+      if is_open(demand, time) and not is_after(time, given) and @is_unmet(unmet, time) {
+        (every at, supply in supplies {
+          if is_eligible(supply, time) { @is_used_up(at, time) }
+        })
+          and every portion in @portions {
+            if is_earlier(demands, unmet, portion.demand) { portion.time > time }
           }
-        }
       }
     }
+  }
 }
 
 // What one demand drew from one supply is a single portion.
@@ -155,12 +194,33 @@ spec fn Allotment.judges_expiry(self, supplies: [Supply]) -> Bool {
   }
 }
 
-// `as_of` is the time that was given, or else the last demand's.
-spec fn is_closing_time(as_of: Time?, given: Time?, demands: [Demand]) -> Bool {
-  if given is not none or demands.size == 0 { return as_of == given }
-  as_of is some(now)
-    and demands.any(demand => demand.time == now)
-    and demands.all(demand => demand.time <= now)
+// What a demand still needs is waiting if its deadline is after `as_of`, and else its shortfall.
+spec fn Allotment.judges_waiting(self, demands: [Demand]) -> Bool {
+  @demands.size == demands.size and every at, outcome in @demands {
+    if demands[at].deadline is some(deadline) and is_after(deadline, @as_of) {
+      outcome.shortfall == 0
+    } else {
+      outcome.waiting == 0
+    }
+  }
+}
+
+// No demand came after `as_of`, and nothing was drawn after it. It's the time that was given, or
+// else one at which a demand came or a portion was drawn.
+spec fn is_closing_time(
+  as_of: Time?,
+  given: Time?,
+  demands: [Demand],
+  portions: [Portion],
+) -> Bool {
+  now = as_of else return given is none and demands.size == 0 and portions.size == 0
+  demands.all(demand => demand.time <= now)
+    and portions.all(portion => portion.time <= now)
+    and if given is some(time) {
+      now == time
+    } else {
+      demands.any(demand => demand.time == now) or portions.any(portion => portion.time == now)
+    }
 }
 
 spec fn has_demand_after(demands: [Demand], as_of: Time?) -> Bool {
@@ -173,6 +233,17 @@ spec fn is_first_late(late: Int, demands: [Demand], as_of: Time?) -> Bool {
     and 0 <= late < demands.size
     and demands[late].time > now
     and every at in 0..late { demands[at].time <= now }
+}
+
+spec fn has_early_deadline(demand: Demand) -> Bool {
+  demand.deadline is some(deadline) and deadline < demand.time
+}
+
+// The demand at `early` has a deadline before its own time, and none that's listed before it has.
+spec fn is_first_early(early: Int, demands: [Demand]) -> Bool {
+  0 <= early < demands.size
+    and has_early_deadline(demands[early])
+    and every at in 0..early { not has_early_deadline(demands[at]) }
 }
 
 spec fn Order.fits(self, supply_count: Int) -> Bool {

@@ -18,21 +18,23 @@ type Shelf {
 }
 
 // A demand only waits while there's nothing to draw, and then it's first in line for whatever
-// comes. So each demand can be finished before the next one starts, and none has to be kept in a
-// queue.
+// comes. So each demand is finished before the next one starts, and the time never goes back.
 fn walk(supplies: [Supply], demands: [Demand], order: Order, as_of: Time?) -> Ledger {
   proved require order.fits(supplies.size)
-  claim result.is_sound(supplies, demands, order)
-  claim every demand in 0..demands.size { result.has_served(demand, supplies, demands) }
+  claim result.is_sound(supplies, demands, order, as_of)
+  claim every demand in 0..demands.size { result.has_served(demand, supplies, demands, as_of) }
 
   var shelf = Shelf.new(supplies, order), ledger = Ledger.new(supplies, demands)
   var now = Time.min_value()
   turns = positions_by(demands.map(demand => demand.time))
   for turn, demand in turns {
-    invariant ledger.is_sound(supplies, demands, order) and is_ranked(shelf.queue, supplies, order)
-    invariant every done in 0..turn { ledger.has_served(turns[done], supplies, demands) }
+    invariant ledger.is_sound(supplies, demands, order, as_of)
+      and is_ranked(shelf.queue, supplies, order)
+    invariant every done in 0..turn { ledger.has_served(turns[done], supplies, demands, as_of) }
     invariant if turn < turns.size {
-      shelf.is_sound(supplies, ledger.left, demands[turns[turn]].time)
+      start = demands[turns[turn]].time
+      shelf.is_sound(supplies, ledger.left, max(now, start))
+        and ledger.has_reached(supplies, start, now)
         and every portion in ledger.portions { is_earlier(demands, portion.demand, turns[turn]) }
     }
 
@@ -43,14 +45,18 @@ fn walk(supplies: [Supply], demands: [Demand], order: Order, as_of: Time?) -> Le
 
     shelf.receive(supplies, now)
     while ledger.needed[demand] > 0 {
-      invariant ledger.is_sound(supplies, demands, order)
+      invariant ledger.is_sound(supplies, demands, order, as_of)
         and is_ranked(shelf.queue, supplies, order)
-      invariant every done in 0..turn { ledger.has_served(turns[done], supplies, demands) }
+      invariant every done in 0..turn { ledger.has_served(turns[done], supplies, demands, as_of) }
       invariant shelf.is_sound(supplies, ledger.left, now) and shelf.has_received(supplies, now)
       invariant every portion in ledger.portions { not is_earlier(demands, demand, portion.demand) }
+      invariant demands[demand].time <= now <= last_chance
+      invariant ledger.has_reached(supplies, demands[demand].time, now)
       decreases (ledger.needed[demand], supplies.size - shelf.arrived)
 
       supply = shelf.first_usable(supplies, ledger.left, now) else {
+        prove every other in 0..supplies.size { not is_usable(supplies, ledger.left, other, now) }
+        proof none_arrives_sooner(shelf, supplies, now)
         arrival = shelf.next_arrival(supplies) else break
         if arrival > last_chance { break }
         now = arrival
@@ -75,7 +81,7 @@ fn walk(supplies: [Supply], demands: [Demand], order: Order, as_of: Time?) -> Le
       )
     }
 
-    prove ledger.has_served(demand, supplies, demands)
+    prove ledger.has_served(demand, supplies, demands, as_of)
   }
 
   ledger
@@ -115,7 +121,9 @@ fn Shelf.receive(edit self, supplies: [Supply], now: Time) {
   claim @is_sorted(supplies) and @has_only_arrived(supplies, now) and @has_received(supplies, now)
   claim @queue == old @queue and @arrivals == old @arrivals
   claim every place in (old @stocked).items() { @stocked.items().has(place) }
-  claim every at in (old @arrived)..@arrived { @stocked.items().has(@arrivals[at]) }
+  claim every at in (old @arrived)..@arrived {
+    @stocked.items().has(@arrivals[at]) and supplies[@queue[@arrivals[at]]].arrives <= now
+  }
 
   while @arrivals.get(@arrived) is some(place) and supplies[@queue[place]].arrives <= now {
     @stocked.push(place, is_lower)

@@ -42,26 +42,70 @@ spec fn Shelf.has_only_arrived(self, supplies: [Supply], now: Time) -> Bool {
   }
 }
 
-spec fn Ledger.is_sound(self, supplies: [Supply], demands: [Demand], order: Order) -> Bool {
+spec fn Ledger.is_sound(
+  self,
+  supplies: [Supply],
+  demands: [Demand],
+  order: Order,
+  as_of: Time?,
+) -> Bool {
   @balances(supplies, demands)
     and are_in_date(@portions, supplies, demands)
+    and are_prompt(@portions, supplies, demands)
+    and (every portion in @portions { not is_after(portion.time, as_of) })
+    and @has_missed_nothing(supplies, demands)
     and are_in_turn(@portions, demands)
     and follow_order(@portions, supplies, demands, order)
     and are_whole(@portions)
     and every portion in @portions { @left[portion.supply] == 0 or @needed[portion.demand] == 0 }
 }
 
-// The demand has been met, or else all that it could use is gone, and not to a later demand.
-spec fn Ledger.has_served(self, demand: Int, supplies: [Supply], demands: [Demand]) -> Bool {
-  0 <= demand < demands.size
-    and @needed.size == demands.size
-    and @left.size == supplies.size
-    and every at, supply in supplies {
-      if @needed[demand] > 0 and is_eligible(supply, demands[demand].time) {
-        @left[at] == 0 and every portion in @portions {
-          if portion.supply == at { not is_earlier(demands, demand, portion.demand) }
-        }
+// All of the supply is gone, and none of it went to a demand that's later than this one.
+spec fn Ledger.is_gone(self, supply: Int, demand: Int, demands: [Demand]) -> Bool {
+  0 <= supply < @left.size and @left[supply] == 0 and every portion in @portions {
+    if portion.supply == supply { not is_earlier(demands, demand, portion.demand) }
+  }
+}
+
+// The supply is eligible at some time from `start` to just before `end`.
+spec fn is_offered(supply: Supply, start: Time, end: Int) -> Bool {
+  first = max(start, supply.arrives)
+  first < end and is_eligible(supply, first)
+}
+
+// No demand waited for a portion while there was something that it could have drawn sooner.
+spec fn Ledger.has_missed_nothing(self, supplies: [Supply], demands: [Demand]) -> Bool {
+  every portion in @portions {
+    portion.demand < demands.size and every at, supply in supplies {
+      if is_offered(supply, demands[portion.demand].time, portion.time) {
+        @is_gone(at, portion.demand, demands)
       }
+    }
+  }
+}
+
+// The demand has been met, or else all that it could use is gone, and not to a later demand.
+spec fn Ledger.has_served(
+  self,
+  demand: Int,
+  supplies: [Supply],
+  demands: [Demand],
+  as_of: Time?,
+) -> Bool {
+  if not (0 <= demand < demands.size and @needed.size == demands.size) { return false }
+  start = demands[demand].time
+  last = min(demands[demand].deadline else start, as_of else Time.max_value())
+  every at, supply in supplies {
+    if @needed[demand] > 0 and is_offered(supply, start, last + 1) { @is_gone(at, demand, demands) }
+  }
+}
+
+// The walk has reached `now`, and has left nothing behind that was on offer since `start`.
+spec fn Ledger.has_reached(self, supplies: [Supply], start: Time, now: Time) -> Bool {
+  @left.size == supplies.size
+    and (every portion in @portions { portion.time <= now })
+    and every at, supply in supplies {
+      if is_offered(supply, start, now) { @left[at] == 0 }
     }
 }
 
@@ -77,11 +121,13 @@ spec fn Shelf.is_sorted(self, supplies: [Supply]) -> Bool {
     }
 }
 
-// The heap has nothing that's yet to arrive, and has dropped nothing that could still be drawn.
+// Nothing was stocked before it arrived, and the heap has dropped nothing that could still be
+// drawn.
 spec fn Shelf.is_sound(self, supplies: [Supply], left: [Quantity], now: Time) -> Bool {
   left.size == supplies.size
     and @is_sorted(supplies)
     and @has_only_arrived(supplies, now)
+    and (every at in 0..@arrived { supplies[@queue[@arrivals[at]]].arrives <= now })
     and every at in 0..@arrived {
       supply = @queue[@arrivals[at]]
       @stocked.items().has(@arrivals[at])
@@ -106,10 +152,23 @@ proof fn drawing_follows_order(
     follow_order(ledger.portions, supplies, demands, order)
   require are_real([portion], supplies.size, demands.size)
   require every other in 0..supplies.size {
-    if is_usable(supplies, ledger.left, other, demands[portion.demand].time) {
+    if is_usable(supplies, ledger.left, other, portion.time) {
       not is_ahead(order, supplies, other, portion.supply)
     }
   }
 
   claim follow_order(ledger.portions + [portion], supplies, demands, order)
+}
+
+// Whatever arrives after `now` is no sooner than the first supply that hasn't been stocked.
+proof fn none_arrives_sooner(shelf: Shelf, supplies: [Supply], now: Time) {
+  require shelf.is_sorted(supplies)
+  require every at in 0..shelf.arrived { supplies[shelf.queue[shelf.arrivals[at]]].arrives <= now }
+
+  claim every supply in supplies {
+    if supply.arrives > now {
+      shelf.arrived < supplies.size
+        and supplies[shelf.queue[shelf.arrivals[shelf.arrived]]].arrives <= supply.arrives
+    }
+  }
 }
