@@ -55,7 +55,7 @@ pub fn zip_by_usual_keys(
   _ = zip_by_keys(supplies, demands, named_ints, as_of)
 }
 
-// Carries what remains into a second period, as README.md says to.
+// Carries what remains, and what's waiting, into a second period, as README.md says to.
 pub fn zip_two_periods(
   supplies: [Supply],
   earlier: [Demand],
@@ -66,9 +66,13 @@ pub fn zip_two_periods(
 ) -> (Allotment, Allotment) {
   require later.all(demand => demand.time >= closing)
 
-  // The second period is refused only for a demand that's after its end.
+  // The second period is refused only for a demand that's after its end, or for a new deadline.
   claim if allot.zip(supplies, earlier, order, closing) succeeds {
-    succeeds == later.all(demand => is_accepted(demand, end))
+    first = allot.zip(supplies, earlier, order, closing)
+    succeeds
+      == (later.all(demand => is_accepted(demand, end)) and every at, demand in earlier {
+        if first.demands[at].waiting > 0 { demand.time <= (end else demand.time) }
+      })
   }
 
   // No stock is lost or counted twice between the periods.
@@ -85,11 +89,20 @@ pub fn zip_two_periods(
   claim if succeeds {
     (first, second) = result
     every short, demand in later {
+      outcome = second.demands[second.demands.size - later.size + short]
       every at, supply in supplies {
-        if second.demands[short].shortfall > 0 and is_in_date(supply, demand.time) {
+        if outcome.shortfall + outcome.waiting > 0 and is_in_date(supply, demand.time) {
           drawn_from(first.portions, at) + drawn_from(second.portions, at) == supply.quantity
         }
       }
+    }
+  }
+
+  // A carried demand keeps its own time, but never draws in the period that's closed.
+  claim if succeeds {
+    (_, second) = result
+    every portion in second.portions {
+      if portion.demand < second.demands.size - later.size { portion.time > closing }
     }
   }
 
@@ -99,7 +112,30 @@ pub fn zip_two_periods(
     quantity: first.supplies[at].remaining,
   })
 
-  (first, allot.zip(carried, later, order, end))
+  back_orders = List
+    .filled_by(earlier.size, at => Demand { ..earlier[at], quantity: first.demands[at].waiting })
+    .filter(demand => demand.quantity > 0)
+
+  // Whatever a back order could have drawn before the closing time is used up.
+  prove every at, demand in earlier {
+    every other, supply in supplies {
+      time = max(demand.time, supply.arrives)
+      if first.demands[at].waiting > 0 and time <= closing and is_in_date(supply, time) {
+        first.supplies[other].remaining == 0
+      }
+    }
+  }
+
+  prove every demand in back_orders {
+    every supply in carried {
+      time = max(demand.time, supply.arrives)
+      if time <= closing and is_in_date(supply, time) { supply.quantity == 0 }
+    }
+  }
+
+  second = allot.zip(carried, back_orders + later, order, end)
+  prove every portion in second.portions { carried[portion.supply].quantity > 0 }
+  (first, second)
 }
 
 spec fn is_in_date(supply: Supply, now: Time) -> Bool {
