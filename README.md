@@ -1,5 +1,5 @@
 # allot
-A Stet package that zips two lists by quantity. You give it supplies and demands, such as sacks of flour and batches of bread. It serves the demands in time order and cuts the supplies to fit, and returns every matched portion, the shortfalls, what expired and what remains.
+A Stet package that zips two lists by quantity. You give it supplies and demands, such as sacks of flour and batches of bread. It serves the demands in time order and cuts the supplies to fit, and returns every matched portion, the shortfalls, what expired and what remains. A demand can also wait for a later delivery, as a back order.
 
 Add it to your project with `stet add PATH/TO/THIS/FOLDER local/allot`.
 
@@ -29,9 +29,9 @@ demo/main.stet is a longer program, with names and calendar dates.
 - A quantity is a whole number, 0 or more. Check one from outside with `Quantity.of(n)`, since building an item from a negative number panics.
 - A time is an Int in any unit that you keep to, such as `date.day_number()` or `moment.micros()`.
 - A supply is eligible from when it `arrives` to when it `expires`, including both.
-- A demand draws at its own time, and takes what there is. A later delivery doesn't fill its shortfall.
+- A demand takes what there is at its own time. If you give it a `deadline`, it can wait for the rest (see [Back orders](#back-orders)).
 - Of two items with the same time, the one that's listed first counts as the earlier.
-- `as_of` is the time by which leftovers are judged to have expired, such as today. It defaults to the last demand's time.
+- `as_of` is the closing time, such as today. Nothing is drawn after it, and leftovers are judged at it. If you give none, every supply may be drawn, and the closing time is the latest time at which a demand came or a portion was drawn.
 
 | Order | Which supply goes first |
 |-|-|
@@ -41,39 +41,94 @@ demo/main.stet is a longer program, with names and calendar dates.
 | `:by_rank([2, 0, 1])` | The one with the lowest rank, and then the oldest. The list has a rank for each supply. |
 | `allot.order_by(sacks, sack => -sack.quantity)` | The one with the lowest key, and then the oldest. The list can be your own records, one for each supply, and a key can be a number, a text or a tuple. |
 
-`zip` fails if a demand is later than `as_of`, or if the order doesn't have one rank for each supply. The failure holds the position of the first late demand in your list, or the two counts.
+`zip` fails for three reasons, and reports the first of them that applies.
+
+| Failure | Why | What it holds |
+|-|-|-|
+| `:wrong_rank_count` | The order doesn't have one rank for each supply. | The two counts |
+| `:demand_after_as_of` | A demand's own time is later than `as_of`. Its deadline may be. | The position of the first such demand in your list |
+| `:deadline_before_demand` | A deadline is before its demand's own time, even if the quantity is 0. | The same |
 
 ## What you get
 | Field | What it holds |
 |-|-|
 | `portions` | Each portion's `supply`, `demand`, `quantity` and `time`, in the order that they were drawn |
 | `supplies[i]` | That supply's `portions`, and how much of it has `expired` or is `remaining` |
-| `demands[i]` | That demand's `portions`, and its `shortfall` |
-| `as_of` | The time by which expiry was judged |
+| `demands[i]` | That demand's `portions`, and what it still needs. That's `waiting` if its deadline is after the closing time, and otherwise its `shortfall` |
+| `as_of` | The closing time |
 
 A supply that hasn't arrived by `as_of` is `remaining` too, unless its expiry has passed. So leave those out when you count the stock on hand.
 
-To go on in a later period, pass each supply again with its `remaining` as its quantity, and demands that are no earlier than the last `as_of`. Pass the same order too, since one that's made again from the new quantities may differ. What has expired is reported only once, so add it up over the periods.
+The time grows as n log n, even if every demand waits at once. A million supplies and a million demands take about a second and 400 MB.
 
-List new deliveries after the supplies that you carry. A custom order then needs more ranks, so call `order_by` again on all of your records, with the carried ones' keys as they were. Don't join the ranks from two calls, since they don't compare.
+## Back orders
+A demand is open from its own time to its `deadline`, including both. With no deadline, it's open only at its own time. To wait without end, give `Time.max_value()`.
 
-The time grows as n log n. A million supplies and a million demands take about a second and 300 MB.
+- While it's open, a demand takes what it still needs from later supplies, at the moment that they arrive. It keeps what it drew, even if it's never met.
+- Open demands are served by their own times, and then as listed, whatever their deadlines. So a back order goes ahead of a new order.
+- Everything that arrives at one time is in stock before anything is drawn at that time. Eligibility, and which supply goes first, are judged at the portion's `time`.
+- If you list deliveries that are yet to come, give `as_of`, or a back order will draw on them.
+
+This program closes a period with an order still waiting, and carries it into the next.
+
+```stet
+import local/allot { Demand, Supply }
+
+fn main() {
+  sacks = [Supply { quantity: 3, arrives: 1 }]
+  orders = [Demand { quantity: 10, time: 2, deadline: 8 }]
+  first = allot.zip(sacks, orders, as_of: 4)
+  Console.print("{first.demands[0].waiting} waiting")  // 7 waiting
+
+  // Carry what remains and what's waiting, and then add what's new.
+  var stock = List<Supply>(), open = List<Demand>()
+  for at, sack in sacks { stock.push(Supply { ..sack, quantity: first.supplies[at].remaining }) }
+  for at, order in orders {
+    waiting = first.demands[at].waiting
+    if waiting > 0 { open.push(Demand { ..order, quantity: waiting }) }
+  }
+
+  stock.push(Supply { quantity: 9, arrives: 6 })
+  open.push(Demand { quantity: 5, time: 6 })
+  second = allot.zip(stock, open, as_of: 9)
+
+  for cut in second.portions {
+    // 7 for order 0 at 6, 2 for order 1 at 6
+    Console.print("{cut.quantity} for order {cut.demand} at {cut.time}")
+  }
+
+  Console.print("{second.demands[1].shortfall} short")  // 3 short
+}
+```
+
+## The next period
+These steps give the same books as one call, with the same times on the portions.
+
+- Pass each supply again, with its `remaining` as its quantity. List new deliveries after those. They must arrive after the last closing time.
+- Pass each waiting demand again, with its `waiting` as its quantity, and its time and deadline unchanged. Keep them in their order, and list new demands after them. Those must be no earlier than the last closing time.
+- Pass the same order, since one that's made again from the new quantities may differ. With new deliveries, a custom order needs more ranks, so call `order_by` again on all of your records, with the carried ones' keys as they were. Don't join the ranks from two calls, since they don't compare.
+
+What has expired or gone short is reported only once, so add it up over the periods. A carried demand's position may change, so keep track of which one it is.
+
+It's best to give each period an `as_of`. With none, a period that has only carried demands and draws nothing closes at the latest of their own times, which may be before the last period closed. The last closing time is then still the later one.
 
 ## What's proved
 These hold for every call of `zip`. rules.stet spells them out.
 
-- Each supply's portions, expired and remaining add up exactly to its quantity, and so do each demand's portions and shortfall.
-- Nothing is drawn before it arrives or after it expires.
-- A supply is never touched while an eligible one ahead of it has anything left.
-- Demands draw in time order. If one goes short, everything that it could have used went to it or to earlier demands.
-- A leftover is reported as expired if its supply expired before `as_of`, and otherwise as remaining.
+- Each supply's portions, expired and remaining add up exactly to its quantity, and so do each demand's portions, shortfall and waiting.
+- Every portion is drawn while its demand is open and its supply is eligible, and no later than the closing time. It's drawn at its demand's own time, or else at the moment that its supply arrives.
+- A supply is never touched while one that's ahead of it, and eligible at that time, has anything left.
+- Portions are listed by time, and demands draw by their own times and then as listed.
+- No demand goes short or is kept waiting needlessly. While it's open and unmet, no eligible supply is left with stock in it, and no later demand draws anything. If you give `as_of`, that holds up to then.
+- The closing time is the one that you gave, or else the latest at which a demand came or a portion was drawn.
+- A leftover is reported as expired if its supply expired before the closing time, and otherwise as remaining. What a demand still needs is reported as waiting if its deadline is after the closing time, and otherwise as its shortfall.
 - Each item lists exactly its own portions. No portion is empty, and no two have the same supply and demand.
-- `zip` fails for just the two reasons above, and its failure holds the right position or counts. It always ends and never panics, given enough memory.
+- `zip` fails for just the three reasons above, reports the first that applies, and its failure holds the right position or counts. It always ends and never panics, given enough memory.
 
 These take several calls. proved.stet spells them out.
 
 - With `order_by`, a supply is never touched while an eligible one with a lower key, or with the same key but older, has anything left. Keys that have a NaN go last, as they're listed. `order_by` always ends and never panics, unless your key function hangs or panics, as `-sack.price` would for the lowest Int.
-- When stock is carried into a second period as described above, with no new supplies listed, none is lost or counted twice. A demand in that period goes short only if all that it could have used was drawn.
+- When stock and waiting demands are carried into a second period as described above, with no new supplies listed, no stock is lost or counted twice. A carried demand draws only after the first closing time. A new demand is left unmet only if all that was eligible at its own time was drawn.
 
 ### Where the proofs stop
 - They take the standard library's claims as given, such as those of its sorts and its heap. It only assumes some of them.
@@ -81,9 +136,9 @@ These take several calls. proved.stet spells them out.
 - A negative quantity is caught at run time, as you build the item.
 
 ### What's only tested
-- That carrying stock over any number of periods gives the very same portions, shortfalls, expired and remaining as one call would. With new deliveries, that's tested over two periods.
-- That the default order is oldest first, that a supply has no expiry unless you give one, and the wording of failures.
-- That the example above, and a program with unusual keys, can be released from another project. So can a program that says `must not panic`, `must only panic explicitly` or `must terminate`, and looks up its own items by the positions that `zip` returns.
-- That a million supplies and a million demands finish, in the right order. The time and memory above were measured by hand, and no test holds them to those figures.
+- That carrying stock and waiting demands over several periods, with or without new deliveries, gives the very same books as one call would.
+- That the default order is oldest first, that a supply has no expiry and a demand no deadline unless you give one, and the wording of failures.
+- That the examples above, and a program with unusual keys, can be released from another project. So can a program that says `must not panic`, `must only panic explicitly` or `must terminate`, and looks up its own items by the positions that `zip` returns.
+- That a million supplies and a million demands finish, in the right order, with no deadlines and with all of them waiting at once. The time and memory above were measured by hand, and no test holds them to those figures.
 
-The tests also compare `zip` with a slow model that hands out one unit at a time.
+The tests also compare `zip` with a slow model that goes day by day and hands out one unit at a time.

@@ -1,7 +1,7 @@
 #!/bin/sh
-# Releases programs that import the package, as a user would: the README's example, one with unusual
-# keys, and some with `must` lines. Such a release proves for itself what it relies on, so a change
-# here can break it while all of our own proofs pass.
+# Releases programs that import the package, as a user would: the README's examples, one with
+# unusual keys, and some with `must` lines. Such a release proves for itself what it relies on, so
+# a change here can break it while all of our own proofs pass.
 set -eu
 
 package=$PWD
@@ -18,8 +18,16 @@ expect_output() {
   out/main | diff expected.txt -
 }
 
-sed -n '/^```stet$/,/^```$/{/^```/!p;}' "$package/README.md" > src/main.stet
+readme_example() {
+  awk -v wanted="$1" '/^```/ { inside = /stet/ && ++seen == wanted; next } inside' \
+    "$package/README.md"
+}
+
+readme_example 1 > src/main.stet
 expect_output '25 from sack 0' '5 from sack 1' '10 short' '20 expired'
+
+readme_example 2 > src/main.stet
+expect_output '7 waiting' '7 for order 0 at 6' '2 for order 1 at 6' '3 short'
 
 cat > src/main.stet <<'END'
 import local/allot { Demand, Supply }
@@ -68,6 +76,7 @@ data Sack { mill: Text, supply: Supply }
 fn show(sacks: [Sack], demands: [Demand], order: Order, as_of: Time?) {
   week = allot.zip(sacks.map(sack => sack.supply), demands, order, as_of) catch problem {
     if problem is :demand_after_as_of(late) { Console.print("late at {demands[late].time}") }
+    if problem is :deadline_before_demand(early) { Console.print("at {demands[early].time}") }
     Console.print("{problem}")
     return
   }
@@ -90,6 +99,8 @@ fn main() {
   demands = [Demand { quantity: 3, time: today }]
   show(sacks, demands, allot.order_by(sacks, sack => sack.mill), none)
   show(sacks, demands, :oldest_first, -1)
+  show(sacks, [Demand { quantity: 7, time: -3, deadline: today }], :oldest_first, none)
+  show(sacks, [Demand { quantity: 7, time: today, deadline: -3 }], :oldest_first, none)
 }
 END
 
@@ -98,5 +109,7 @@ for line in 'must not panic' 'must only panic explicitly' 'must terminate' 'must
   printf '%s\n\n' 'import local/allot { Demand, Order, Supply, Time }' "$line" |
     cat - strict.txt > src/main.stet
   expect_output 'Abbey at 0' 'Weir has 5' 'Abbey has 2' '0 of 3' \
-    'late at 0' 'demand 0 is later than as_of'
+    'late at 0' 'demand 0 is later than as_of' \
+    'Weir at -3' 'Abbey at -3' 'Weir has 0' 'Abbey has 3' '0 of 7' \
+    'at 0' 'demand 0 has a deadline before its own time'
 done
