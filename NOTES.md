@@ -14,14 +14,7 @@
 8. A program can use the package whatever it demands of panics and loops, as with `must not panic` or `must terminate`.
 
 ## Other rules
-- A demand is open from its own time to its deadline, including both. With no deadline, it's open only at its own time.
-- Open demands are served by their own times, and then as listed, whatever their deadlines.
-- Everything that arrives at one time is in stock before anything is drawn at that time.
-- The closing time is `as_of`. If none is given, every listed supply may be drawn, and it's the latest time at which a demand came or a portion was drawn.
-- What a demand still needs is waiting if its deadline is after the closing time, and otherwise its shortfall. So even a demand that waits without end is short if the books close at the largest Int.
-- A deadline before its demand's own time is refused, even for a quantity of 0.
-- Of several failures, the wrong number of ranks is reported first, then a demand that's later than `as_of`, and then a deadline.
-- A supply may be drawn at its arrival and at its expiry. One that's yet to arrive remains.
+- Even a demand that waits without end is short, and not waiting, if the books close at the largest Int.
 - A supply that expires before it arrives is accepted and never drawn. It remains until its expiry has passed.
 - With no demands and no `as_of`, nothing counts as expired.
 - In `:soonest_expiry_first`, a supply with no expiry counts as expiring at the largest Int.

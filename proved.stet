@@ -66,7 +66,8 @@ pub fn zip_two_periods(
 ) -> (Allotment, Allotment) {
   require later.all(demand => demand.time >= closing)
 
-  // The second period is refused only for a demand that's after its end, or for a new deadline.
+  // The second period is refused only for a demand that's after its end, or for a new demand whose
+  // deadline is before its own time.
   claim if allot.zip(supplies, earlier, order, closing) succeeds {
     first = allot.zip(supplies, earlier, order, closing)
     succeeds
