@@ -1,19 +1,22 @@
 # Notes
 
 ## Open questions about the spec
-- **May the closing time go back?** A carried demand keeps its own time, so a later period that's given no `as_of`, has no new demand and draws nothing closes before the period ahead of it did. `zip` can't know that, and reports the earlier time. So we take "the last closing time", which new demands and deliveries mustn't precede, to be the latest one so far.
+- **How does an opened supply get into the next period?** The ticket doesn't say, but rule 7 needs the count to go on, and shortening the expiry would move the supply in `:soonest_expiry_first`. So a supply can also say when it was `opened`, and `Supply.carry_over` fills that in. A caller who gives a limit, and carries only the quantity, starts the count again.
 
 ## Rules that must always hold
 1. Nothing is lost or made up. A supply's portions, expired and remaining add up exactly to its quantity, and so do a demand's portions, shortfall and waiting.
-2. Every portion is drawn while its demand is open and its supply is eligible, and no later than the closing time. So nothing is drawn before it arrives or after it expires.
-3. A supply is never touched while an eligible one ahead of it has anything left, judged at the time of the draw. In a custom order, that goes by the keys that were given to `order_by`.
+2. Every portion is drawn while its demand is open and its supply is eligible, and no later than the closing time. So nothing is drawn before it arrives, after it expires, or once it has been open for longer than it keeps.
+3. A supply is never touched while an eligible one ahead of it has anything left, judged at the time of the draw. Opening a supply doesn't move it in any order. In a custom order, that goes by the keys that were given to `order_by`.
 4. No demand goes short or is kept waiting needlessly. While it's open and unmet, up to the closing time, no eligible supply is left with stock in it, and no later demand draws anything.
-5. Good stock is never written off, and expired stock is never reported as remaining.
+5. Good stock is never written off, and expired stock is never reported as remaining. A supply that's still sealed expires only by its own expiry, and an opened one by that or its limit, whichever comes sooner.
 6. Both sides tell the same story: each portion is listed under its supply and under its demand, and nowhere else.
-7. Closing a period changes nothing: carrying what remains and what's waiting into the next one, in the same order, gives the same books as one call, with the same times on the portions.
+7. Closing a period changes nothing: carrying what remains and what's waiting into the next one, in the same order, gives the same books as one call, with the same times on the portions. So an opened supply stays opened, and its count doesn't start again.
 8. A program can use the package whatever it demands of panics and loops, as with `must not panic` or `must terminate`.
+9. A call in which no supply has a limit once opened gives the answers that it would without that feature, at about the same speed.
 
 ## Other rules
+- The closing time may go back. A period that's given no `as_of`, has only carried demands and draws nothing closes at their own time, even if the period ahead of it closed later.
+- Any time is accepted as `opened`, even one before the supply arrives. If the supply is drawn before that time, the count starts at the draw. With no limit, `opened` changes nothing.
 - Even a demand that waits without end is short, and not waiting, if the books close at the largest Int.
 - A supply that expires before it arrives is accepted and never drawn. It remains until its expiry has passed.
 - With no demands and no `as_of`, nothing counts as expired.
