@@ -12,15 +12,29 @@ must not panic
 // A whole number of your smallest unit, such as grams or cents.
 pub type Quantity = Int where it >= 0
 
-// A time in any unit, such as a Date's `day_number()` or a Moment's `micros()`. Times are only
-// compared, so they just have to share that unit.
+// A time in any unit, such as a Date's `day_number()` or a Moment's `micros()`. All times just have
+// to share that unit.
 pub type Time = Int
+
+// A length of time, in the same unit as the times.
+pub type Span = Int where it >= 0
 
 // A supply is eligible from the time that it arrives to the time that it expires, including both.
 // One that expires before it arrives is never eligible.
-pub data Supply { quantity: Quantity, arrives: Time, expires: Time? = none }
+pub data Supply {
+  quantity: Quantity,
+  arrives: Time,
+  expires: Time? = none,
+  // How long it keeps once it's opened, which is when it's first drawn. If it's opened at 5 and
+  // keeps for 3, it has expired after 8, unless its own expiry is sooner.
+  keeps_for: Span? = none,
+}
 
-fn Supply.has_expired(self, now: Time) -> Bool { @expires is some(last) and last < now }
+// Returns the last time that its limit allows, if it's opened at `time`. Nothing comes after the
+// largest time, so a limit that would end beyond it never runs out.
+fn Supply.keeps_until(self, time: Time) -> Time {
+  if @keeps_for is some(span) { time.saturating_add(span) } else { Time.max_value() }
+}
 
 // A demand is open from its own time to its deadline, including both. With no deadline, it's open
 // only at its own time. To wait without end, give `Time.max_value()`.
@@ -33,7 +47,8 @@ fn Demand.open_until(self) -> Time { @deadline else @time }
 pub type Order =
   | oldest_first
   | newest_first
-  // A supply with no expiry counts as expiring at the last Time there is.
+  // This goes by a supply's own expiry, even once it's opened. A supply with no expiry counts as
+  // expiring at the last Time there is.
   | soonest_expiry_first
   // The list has a rank for each supply, and the lowest goes first. `order_by` makes one.
   | by_rank(List<Int>)

@@ -272,3 +272,94 @@ test "a late demand and the wrong number of ranks are both reported ahead of a d
   expect zip([], [demand(2, 3, 2), demand(1, 5)], as_of: 4) fails :demand_after_as_of(1)
   expect zip([], demands, :by_rank([1])) fails :wrong_rank_count(1, 0)
 }
+
+// A supply that keeps for only so long once it's opened.
+fn tub(quantity: Quantity, arrives: Time, keeps_for: Span, expires: Time? = none) -> Supply {
+  Supply { quantity, arrives, expires, keeps_for }
+}
+
+test "an opened tub keeps for only so long, and later draws don't start the count again" {
+  tubs = [tub(10, 1, keeps_for: 3, expires: 20), tub(10, 1, keeps_for: 3, expires: 20)]
+  allotment = zip(tubs, [demand(4, 5), demand(2, 8), demand(3, 9)])
+  expect allotment.timed_cuts() == [(0, 0, 4, 5), (0, 1, 2, 8), (1, 2, 3, 9)]
+  expect allotment.expired() == [4, 0] and allotment.remaining() == [0, 7]
+  expect allotment.shortfalls() == [0, 0, 0] and allotment.waiting() == [0, 0, 0]
+}
+
+test "a sealed tub expires only by its own expiry, and a demand for nothing doesn't open it" {
+  tubs = [tub(10, 1, keeps_for: 2), tub(10, 1, keeps_for: 2), tub(10, 1, keeps_for: 2, expires: 25)]
+  allotment = zip(tubs, [demand(0, 2), demand(4, 20)], as_of: 30)
+  expect allotment.timed_cuts() == [(0, 1, 4, 20)]
+  expect allotment.expired() == [6, 0, 10] and allotment.remaining() == [0, 10, 0]
+  expect allotment.shortfalls() == [0, 0] and allotment.waiting() == [0, 0]
+}
+
+test "an opened tub's own expiry ends it, if that comes sooner" {
+  demands = [demand(4, 5), demand(3, 6), demand(2, 7)]
+  allotment = zip([tub(10, 1, keeps_for: 5, expires: 6)], demands)
+  expect allotment.timed_cuts() == [(0, 0, 4, 5), (0, 1, 3, 6)]
+  expect allotment.expired() == [3] and allotment.remaining() == [0]
+  expect allotment.shortfalls() == [0, 0, 2] and allotment.waiting() == [0, 0, 0]
+}
+
+test "what's left in an opened tub remains until the books close after its last good time" {
+  at_7 = zip([tub(10, 1, keeps_for: 3)], [demand(4, 4)], as_of: 7)
+  expect at_7.expired() == [0] and at_7.remaining() == [6]
+
+  at_8 = zip([tub(10, 1, keeps_for: 3)], [demand(4, 4)], as_of: 8)
+  expect at_8.expired() == [6] and at_8.remaining() == [0]
+
+  endless = zip([tub(10, 1, keeps_for: Int.max_value())], [demand(4, 4)], as_of: Time.max_value())
+  expect endless.expired() == [0] and endless.remaining() == [6]
+  for allotment in [at_7, at_8, endless] {
+    expect allotment.timed_cuts() == [(0, 0, 4, 4)]
+    expect allotment.shortfalls() == [0] and allotment.waiting() == [0]
+  }
+}
+
+test "even the largest limit runs out, if the tub is opened early enough" {
+  first = Time.min_value()
+  tubs = [tub(10, first, keeps_for: Int.max_value())]
+  allotment = zip(tubs, [demand(1, first), demand(2, -1), demand(3, 0)])
+  expect allotment.timed_cuts() == [(0, 0, 1, first), (0, 1, 2, -1)] and allotment.expired() == [7]
+}
+
+test "a tub that keeps for 0 can be drawn only at the time that it's opened" {
+  allotment = zip([tub(10, 1, keeps_for: 0)], [demand(3, 2), demand(4, 2), demand(1, 3)])
+  expect allotment.timed_cuts() == [(0, 0, 3, 2), (0, 1, 4, 2)]
+  expect allotment.expired() == [3] and allotment.remaining() == [0]
+  expect allotment.shortfalls() == [0, 0, 1] and allotment.waiting() == [0, 0, 0]
+}
+
+test "a back order opens a tub when it draws, and another waits once that has run out" {
+  supplies = [tub(10, 5, keeps_for: 2), supply(6, 9)]
+  allotment = zip(supplies, [demand(4, 1, 9), demand(1, 7), demand(3, 8, 12)])
+  expect allotment.timed_cuts() == [(0, 0, 4, 5), (0, 1, 1, 7), (1, 2, 3, 9)]
+  expect allotment.expired() == [5, 0] and allotment.remaining() == [0, 3] and allotment.as_of == 9
+  expect allotment.shortfalls() == [0, 0, 0] and allotment.waiting() == [0, 0, 0]
+}
+
+test "opening a tub doesn't move it in the order" {
+  supplies = [tub(10, 1, keeps_for: 5, expires: 20), supply(4, 3, 15)]
+  allotment = zip(supplies, [demand(2, 2), demand(5, 4)], :soonest_expiry_first)
+  expect allotment.timed_cuts() == [(0, 0, 2, 2), (1, 1, 4, 4), (0, 1, 1, 4)]
+  expect allotment.expired() == [0, 0] and allotment.remaining() == [7, 0]
+  expect allotment.shortfalls() == [0, 0] and allotment.waiting() == [0, 0]
+}
+
+test "an opened tub runs out behind a newer one" {
+  tubs = [tub(10, 1, keeps_for: 3), tub(5, 3, keeps_for: 3)]
+  allotment = zip(tubs, [demand(4, 2), demand(3, 4), demand(4, 6)], :newest_first)
+  expect allotment.timed_cuts() == [(0, 0, 4, 2), (1, 1, 3, 4), (1, 2, 2, 6)]
+  expect allotment.expired() == [6, 0] and allotment.remaining() == [0, 0]
+  expect allotment.shortfalls() == [0, 0, 2] and allotment.waiting() == [0, 0, 0]
+}
+
+test "a supply that's given no limit keeps for ever once it's opened" {
+  first = Time.min_value()
+  demands = [demand(1, first), demand(1, Time.max_value())]
+  allotment = zip([Supply { quantity: 5, arrives: first }], demands)
+  expect allotment.shortfalls() == [0, 0] and allotment.remaining() == [3]
+}
+
+test "a negative number isn't a span" { expect Span.of(-1) is none and Span.of(0) == 0 }

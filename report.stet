@@ -16,11 +16,14 @@ fn report(take ledger: Ledger, supplies: [Supply], demands: [Demand], as_of: Tim
     outcome.expired + outcome.remaining == (old ledger.left)[at]
   }
 
-  var by_supply = List.filled_by(supplies.size, at => supplies[at].settle(ledger.left[at], as_of))
+  var by_supply = List.filled_by(
+    supplies.size,
+    at => settle_supply(ledger.left[at], ledger.good_until[at], as_of),
+  )
   var by_demand = List.filled_by(demands.size, at => demands[at].settle(ledger.needed[at], as_of))
   for done, portion in ledger.portions {
     invariant every at, outcome in by_supply {
-      settled = supplies[at].settle(ledger.left[at], as_of)
+      settled = settle_supply(ledger.left[at], ledger.good_until[at], as_of)
       outcome.portions == from_supply(ledger.portions[..done], at)
         and outcome.expired == settled.expired
         and outcome.remaining == settled.remaining
@@ -40,8 +43,8 @@ fn report(take ledger: Ledger, supplies: [Supply], demands: [Demand], as_of: Tim
   Allotment { portions: ledger.portions, supplies: by_supply, demands: by_demand, as_of }
 }
 
-fn Supply.settle(self, left: Quantity, as_of: Time?) -> SupplyOutcome {
-  if as_of is some(now) and @has_expired(now) {
+fn settle_supply(left: Quantity, good_until: Time, as_of: Time?) -> SupplyOutcome {
+  if as_of is some(now) and good_until < now {
     SupplyOutcome { portions: [], expired: left, remaining: 0 }
   } else {
     SupplyOutcome { portions: [], expired: 0, remaining: left }

@@ -3,7 +3,13 @@
 part of allot
 
 // What has been drawn so far, what each supply has left, and what each demand still needs.
-type Ledger { portions: List<Portion>, left: List<Quantity>, needed: List<Quantity> }
+type Ledger {
+  portions: List<Portion>,
+  left: List<Quantity>,
+  needed: List<Quantity>,
+  // The last time at which each supply may be drawn. Opening it can bring that forward.
+  good_until: List<Time>,
+}
 
 // Finds the supply to draw from next. Each supply enters and leaves the heap at most once, so no
 // demand has to search past those that haven't arrived or are finished.
@@ -54,7 +60,7 @@ fn walk(supplies: [Supply], demands: [Demand], order: Order, as_of: Time?) -> Le
       invariant ledger.has_reached(supplies, demands[demand].time, now)
       decreases (ledger.needed[demand], supplies.size - shelf.arrived)
 
-      supply = shelf.first_usable(supplies, ledger.left, now) else {
+      supply = shelf.first_usable(supplies, ledger, now) else {
         prove every other in 0..supplies.size { not is_usable(supplies, ledger.left, other, now) }
         proof none_arrives_sooner(shelf, supplies, now)
         arrival = shelf.next_arrival(supplies) else break
@@ -71,7 +77,7 @@ fn walk(supplies: [Supply], demands: [Demand], order: Order, as_of: Time?) -> Le
       }
 
       spec before = ledger
-      ledger.draw(supply, demand, now)
+      ledger.draw(supplies, supply, demand, now)
       proof drawing_follows_order(
         before,
         ledger.portions[before.portions.size],
@@ -94,15 +100,19 @@ fn Ledger.new(supplies: [Supply], demands: [Demand]) -> Ledger {
     portions: [],
     left: supplies.map(supply => supply.quantity),
     needed: demands.map(demand => demand.quantity),
+    good_until: supplies.map(supply => supply.expires else Time.max_value()),
   }
 }
 
 // Draws all that it can, which either empties the supply or meets the demand.
-fn Ledger.draw(edit self, supply: Size, demand: Size, time: Time) {
+fn Ledger.draw(edit self, supplies: [Supply], supply: Size, demand: Size, time: Time) {
   quantity = min(@left[supply], @needed[demand])
   @left[supply] -= quantity
   @needed[demand] -= quantity
   @portions.push(Portion { supply, demand, quantity, time })
+
+  // The first draw opens the supply. A later one would give a later end, so it changes nothing.
+  @good_until[supply] = min(@good_until[supply], supplies[supply].keeps_until(time))
 }
 
 fn Shelf.new(supplies: [Supply], order: Order) -> Shelf {
@@ -139,12 +149,14 @@ fn Shelf.next_arrival(self, supplies: [Supply]) -> Time? {
 
 // Returns the first stocked supply that can be drawn, and drops those ahead of it. They're gone for
 // good, so `now` must never go back.
-fn Shelf.first_usable(edit self, supplies: [Supply], left: [Quantity], now: Time) -> Size? {
-  proved require @is_sound(supplies, left, now) and @has_received(supplies, now)
-  claim @is_sound(supplies, left, now) and @has_received(supplies, now) and @queue == old @queue
-  claim if result is some(supply) { is_usable(supplies, left, supply, now) }
+fn Shelf.first_usable(edit self, supplies: [Supply], ledger: Ledger, now: Time) -> Size? {
+  proved require @is_sound(supplies, ledger.left, now) and @has_received(supplies, now)
+  claim @is_sound(supplies, ledger.left, now)
+    and @has_received(supplies, now)
+    and @queue == old @queue
+  claim if result is some(supply) { is_usable(supplies, ledger.left, supply, now) }
   claim every place, other in @queue {
-    if is_usable(supplies, left, other, now) {
+    if is_usable(supplies, ledger.left, other, now) {
       result is some(supply) and any first in 0..=place { @queue[first] == supply }
     }
   }
@@ -154,7 +166,7 @@ fn Shelf.first_usable(edit self, supplies: [Supply], left: [Quantity], now: Time
 
     // The heap's top is its lowest place, so no stocked supply is ahead of this one.
     proof heap_root_is_minimum(@stocked.items(), is_lower)
-    if left[supply] > 0 and not supplies[supply].has_expired(now) { return supply }
+    if ledger.left[supply] > 0 and now <= ledger.good_until[supply] { return supply }
     @stocked.pop(is_lower)
   }
 
