@@ -28,6 +28,26 @@ pub data Supply {
   // How long it keeps once it's opened, which is when it's first drawn. If it's opened at 5 and
   // keeps for 3, it has expired after 8, unless its own expiry is sooner.
   keeps_for: Span? = none,
+  // When it was opened, if that was before this call. `carry_over` fills it in.
+  opened: Time? = none,
+}
+
+// Returns the supply to pass in the next period, given its outcome in this one. It has what remains
+// as its quantity, and says when it was opened, so that its limit doesn't start again.
+pub fn Supply.carry_over(self, outcome: SupplyOutcome) -> Supply {
+  opened = if outcome.portions.first() is some(first) {
+    some(min(@opened else first.time, first.time))
+  } else {
+    @opened
+  }
+
+  Supply { ..self, quantity: outcome.remaining, opened }
+}
+
+// Returns the last time at which it may be drawn, as things stand before this call draws on it.
+fn Supply.good_until(self) -> Time {
+  expiry = @expires else Time.max_value()
+  if @opened is some(time) { min(expiry, @keeps_until(time)) } else { expiry }
 }
 
 // Returns the last time that its limit allows, if it's opened at `time`. Nothing comes after the

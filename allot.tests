@@ -363,3 +363,44 @@ test "a supply that's given no limit keeps for ever once it's opened" {
 }
 
 test "a negative number isn't a span" { expect Span.of(-1) is none and Span.of(0) == 0 }
+
+test "a tub that's carried over keeps the time that it was opened, or stays sealed" {
+  tubs = [tub(10, 1, keeps_for: 3), tub(10, 1, keeps_for: 3)]
+  first = zip(tubs, [demand(4, 5), demand(1, 6)], as_of: 6)
+  stock = [tubs[0].carry_over(first.supplies[0]), tubs[1].carry_over(first.supplies[1])]
+  expect stock == [Supply { ..tubs[0], quantity: 5, opened: 5 }, tubs[1]]
+
+  idle = zip(stock, [], as_of: 7)
+  expect stock[0].carry_over(idle.supplies[0]) == stock[0]
+  expect zip(stock, [], as_of: 9).expired() == [5, 0]
+
+  second = zip(stock, [demand(2, 8), demand(3, 9)])
+  expect second.timed_cuts() == [(0, 0, 2, 8), (1, 1, 3, 9)]
+  expect second.expired() == [3, 0] and second.remaining() == [0, 7]
+  expect stock[0].carry_over(second.supplies[0]) == Supply { ..stock[0], quantity: 0 }
+}
+
+test "carrying an opened tub over doesn't move it in the order" {
+  cream = tub(10, 1, keeps_for: 5, expires: 20)
+  first = zip([cream], [demand(2, 2)], :soonest_expiry_first)
+  stock = [cream.carry_over(first.supplies[0]), supply(4, 3, 15)]
+  expect zip(stock, [demand(5, 4)], :soonest_expiry_first).cuts() == [(1, 0, 4), (0, 0, 1)]
+}
+
+test "a tub may have been opened before it arrives" {
+  cream = Supply { ..tub(10, 5, keeps_for: 3), opened: 2 }
+  allotment = zip([cream], [demand(1, 4), demand(1, 5), demand(1, 6)])
+  expect allotment.shortfalls() == [1, 0, 1] and allotment.expired() == [9]
+}
+
+test "a draw opens a tub, even if it's said to be opened later" {
+  cream = Supply { ..tub(10, 1, keeps_for: 3), opened: 50 }
+  allotment = zip([cream], [demand(1, 2), demand(1, 5), demand(1, 6)])
+  expect allotment.shortfalls() == [0, 0, 1] and allotment.expired() == [8]
+  expect cream.carry_over(allotment.supplies[0]).opened == 2
+}
+
+test "with no limit, it makes no difference when a supply was opened" {
+  opened = Supply { ..supply(5, 1), opened: each(Time.min_value(), 1, Time.max_value()) }
+  expect zip([opened], [demand(2, 9)]) == zip([supply(5, 1)], [demand(2, 9)])
+}

@@ -100,7 +100,7 @@ fn Ledger.new(supplies: [Supply], demands: [Demand]) -> Ledger {
     portions: [],
     left: supplies.map(supply => supply.quantity),
     needed: demands.map(demand => demand.quantity),
-    good_until: supplies.map(supply => supply.expires else Time.max_value()),
+    good_until: supplies.map(supply => supply.good_until()),
   }
 }
 

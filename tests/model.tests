@@ -151,10 +151,7 @@ test "zip agrees with the model on long lists" {
 
 // The supplies to pass in the next period.
 fn carried(supplies: [Supply], period: Allotment) -> List<Supply> {
-  List.filled_by(supplies.size, at => Supply {
-    ..supplies[at],
-    quantity: period.supplies[at].remaining,
-  })
+  List.filled_by(supplies.size, at => supplies[at].carry_over(period.supplies[at]))
 }
 
 // Runs the next period as README.md says to, and adds it to the books. The lists have every item so
