@@ -7,15 +7,22 @@ import random
 type Amount = Int where 0 <= it <= 6
 type Day = Int where -1 <= it <= 4
 type Wait = Int where 0 <= it <= 4
+type Life = Int where 0 <= it <= 3
 type Rank = Int where -1 <= it <= 1
 
-data Sack { amount: Amount, arrives: Day, expires: Day?, rank: Rank }
+data Sack { amount: Amount, arrives: Day, expires: Day?, life: Life?, opened: Day?, rank: Rank }
 data Batch { amount: Amount, day: Day, wait: Wait? }
 
 type Rule = oldest | newest | soonest_expiry | ranked
 
 fn supplies_of(sacks: [Sack]) -> List<Supply> {
-  sacks.map(sack => Supply { quantity: sack.amount, arrives: sack.arrives, expires: sack.expires })
+  sacks.map(sack => Supply {
+    quantity: sack.amount,
+    arrives: sack.arrives,
+    expires: sack.expires,
+    keeps_for: sack.life,
+    opened: sack.opened,
+  })
 }
 
 fn demands_of(batches: [Batch]) -> List<Demand> {
@@ -29,6 +36,8 @@ fn demands_of(batches: [Batch]) -> List<Demand> {
 fn without_waits(batches: [Batch]) -> List<Batch> {
   batches.map(batch => Batch { ..batch, wait: none })
 }
+
+fn without_limits(sacks: [Sack]) -> List<Sack> { sacks.map(sack => Sack { ..sack, life: none }) }
 
 fn order_of(rule: Rule, sacks: [Sack]) -> Order {
   match rule {
@@ -50,7 +59,13 @@ fn model_key(rule: Rule, sack: Sack, position: Int) -> (Int, Int, Int) {
   }
 }
 
-fn is_spoiled(sack: Sack, day: Int) -> Bool { sack.expires is some(last) and day > last }
+fn is_spoiled(sack: Sack, position: Int, portions: [Portion], day: Int) -> Bool {
+  if sack.expires is some(last) and day > last { return true }
+  life = sack.life else return false
+  if sack.opened is some(opened) and day - opened > life { return true }
+  first = portions.first_where(portion => portion.supply == position) else return false
+  day - first.time > life
+}
 
 fn taken_from(portions: [Portion], position: Int) -> Int {
   portions.filter(portion => portion.supply == position).sum(portion => portion.quantity)
@@ -73,7 +88,7 @@ fn model_portions(sacks: [Sack], batches: [Batch], rule: Rule, last_day: Int) ->
         usable = List.filled_by(sacks.size, at => Size(at)).filter(at => {
           sack = sacks[at]
           sack.arrives <= day
-            and not is_spoiled(sack, day)
+            and not is_spoiled(sack, at, portions, day)
             and taken_from(portions, at) < sack.amount
         })
 
@@ -98,7 +113,7 @@ fn model(sacks: [Sack], batches: [Batch], rule: Rule, given: Int?) -> Allotment 
   as_of = given else days.max()
   supplies = List.filled_by(sacks.size, at => {
     left = sacks[at].amount - taken_from(portions, at)
-    expired = if as_of is some(day) and is_spoiled(sacks[at], day) { left } else { 0 }
+    expired = if as_of is some(day) and is_spoiled(sacks[at], at, portions, day) { left } else { 0 }
     own = portions.filter(portion => portion.supply == at)
     SupplyOutcome { portions: own, expired, remaining: left - expired }
   })
@@ -125,6 +140,8 @@ test "zip agrees with the model" (sacks: List<Sack>, batches: List<Batch>, closi
     expect_agreement(sacks, batches.filter(batch => batch.day <= closing), rule, closing)
     expect_agreement(sacks, without_waits(batches), rule, none)
     expect_agreement(sacks, without_waits(batches), rule, 4)
+    expect_agreement(without_limits(sacks), batches, rule, none)
+    expect_agreement(without_limits(sacks), without_waits(batches), rule, 4)
   }
 }
 
@@ -135,6 +152,8 @@ test "zip agrees with the model on long lists" {
     amount: rng.below(4),
     arrives: rng.below(6) - 1,
     expires: if rng.below(3) == 0 { none } else { rng.below(6) - 1 },
+    life: if rng.below(3) == 0 { none } else { rng.below(4) },
+    opened: if rng.below(5) > 0 { none } else { rng.below(6) - 1 },
     rank: rng.below(3) - 1,
   })
 
@@ -147,6 +166,7 @@ test "zip agrees with the model on long lists" {
   rule = each(Rule.all)
   expect_agreement(sacks, batches, rule, none)
   expect_agreement(sacks, without_waits(batches), rule, none)
+  expect_agreement(without_limits(sacks), batches, rule, none)
 }
 
 // The supplies to pass in the next period.
