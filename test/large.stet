@@ -1,7 +1,8 @@
 // Zips a million supplies with a million demands, unsorted, in each order, and checks the sums and
-// the dates. It does so with no deadlines, and again with every demand waiting at once. A walk that
-// searched the supplies for each demand, or the demands for each delivery, would take hours. It
-// also checks the orders themselves, since the proofs take std's sorts and heap as given.
+// the dates. It does so with no deadlines, with every demand waiting at once, and with a limit on
+// every opened supply. A walk that searched the supplies for each demand, or the demands for each
+// delivery, would take hours. It also checks the orders themselves, since the proofs take std's
+// sorts and heap as given.
 import allot { Allotment, Demand, Order, Supply }
 import random
 
@@ -11,6 +12,9 @@ fn is_sound(allotment: Allotment, supplies: [Supply], demands: [Demand]) -> Bool
   for at, outcome in allotment.supplies {
     drawn = outcome.portions.sum(portion => portion.quantity)
     if drawn + outcome.expired + outcome.remaining != supplies[at].quantity { return false }
+    if supplies[at].keeps_for is some(span) and outcome.portions.first() is some(first) {
+      if outcome.portions.any(portion => portion.time > first.time + span) { return false }
+    }
   }
 
   for at, outcome in allotment.demands {
@@ -84,6 +88,9 @@ fn main() -> u8 {
     deadline: if rng.below(4) == 0 { Int.max_value() } else { rng.below(4 * count) },
   })
 
+  // These are so short that many supplies run out of time with something left.
+  tubs = supplies.map(supply => Supply { ..supply, keeps_for: rng.below(3) })
+
   orders = [
     ("oldest first", Order.oldest_first),
     ("newest first", Order.newest_first),
@@ -93,7 +100,8 @@ fn main() -> u8 {
 
   for (name, order) in orders {
     if not zips_soundly(name, supplies, demands, order)
-        or not zips_soundly("{name}, all waiting", supplies, back_orders, order) {
+        or not zips_soundly("{name}, all waiting", supplies, back_orders, order)
+        or not zips_soundly("{name}, with limits", tubs, demands, order) {
       Log.line("a sum or a date is wrong")
       return 1
     }
