@@ -35,6 +35,11 @@ pub data Supply {
 // Returns the supply to pass in the next period, given its outcome in this one. It has what remains
 // as its quantity, and says when it was opened, so that its limit doesn't start again.
 pub fn Supply.carry_over(self, outcome: SupplyOutcome) -> Supply {
+  claim never panics
+  claim result == Supply { ..self, quantity: outcome.remaining, opened: result.opened }
+  claim (result.opened is none) == (@opened is none and outcome.portions.is_empty())
+  claim last_good_time(result, []) == last_good_time(self, outcome.portions)
+
   opened = if outcome.portions.first() is some(first) {
     some(min(@opened else first.time, first.time))
   } else {
@@ -160,6 +165,7 @@ pub fn zip(
   claim (fails :wrong_rank_count(_, _)) == not order.fits(supplies.size)
   claim if succeeds { result.adds_up(supplies, demands) }
   claim if succeeds { are_in_date(result.portions, supplies, demands) }
+  claim if succeeds { are_fresh(result.portions, supplies) }
   claim if succeeds { are_prompt(result.portions, supplies, demands) }
   claim if succeeds { are_in_turn(result.portions, demands) }
   claim if succeeds { follow_order(result.portions, supplies, demands, order) }
@@ -167,6 +173,7 @@ pub fn zip(
   claim if succeeds { are_whole(result.portions) }
   claim if succeeds { result.is_traceable() }
   claim if succeeds { result.judges_expiry(supplies) }
+  claim if succeeds { result.spares_sealed(supplies) }
   claim if succeeds { result.judges_waiting(demands) }
   claim if succeeds {
     is_closing_time(result.as_of, as_of, demands, result.portions)

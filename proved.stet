@@ -14,7 +14,8 @@ fn zip_by_keys<Key: Ordered + Copy>(
   claim if succeeds {
     keys.size == supplies.size and every at, portion in result.portions {
       every other, supply in supplies {
-        if goes_first(supplies, keys, other, portion.supply) and is_in_date(supply, portion.time) {
+        if goes_first(supplies, keys, other, portion.supply)
+            and is_eligible(supply, other, result.portions[..at], portion.time) {
           drawn_from(result.portions[..at], other) == supply.quantity
         }
       }
@@ -92,8 +93,22 @@ pub fn zip_two_periods(
     every short, demand in later {
       outcome = second.demands[second.demands.size - later.size + short]
       every at, supply in supplies {
-        if outcome.shortfall + outcome.waiting > 0 and is_in_date(supply, demand.time) {
+        if outcome.shortfall + outcome.waiting > 0
+            and is_eligible(supply, at, first.portions, demand.time)
+            and is_eligible(supply, at, second.portions, demand.time) {
           drawn_from(first.portions, at) + drawn_from(second.portions, at) == supply.quantity
+        }
+      }
+    }
+  }
+
+  // A supply that's opened in the first period doesn't start its count again in the second.
+  claim if succeeds {
+    (first, second) = result
+    every opening in first.portions {
+      every portion in second.portions {
+        if portion.supply == opening.supply and supplies[portion.supply].keeps_for is some(span) {
+          portion.time - opening.time <= span
         }
       }
     }
@@ -108,10 +123,7 @@ pub fn zip_two_periods(
   }
 
   first = allot.zip(supplies, earlier, order, closing)
-  carried = List.filled_by(supplies.size, at => Supply {
-    ..supplies[at],
-    quantity: first.supplies[at].remaining,
-  })
+  carried = List.filled_by(supplies.size, at => supplies[at].carry_over(first.supplies[at]))
 
   back_orders = List
     .filled_by(earlier.size, at => Demand { ..earlier[at], quantity: first.demands[at].waiting })
@@ -121,7 +133,9 @@ pub fn zip_two_periods(
   prove every at, demand in earlier {
     every other, supply in supplies {
       time = max(demand.time, supply.arrives)
-      if first.demands[at].waiting > 0 and time <= closing and is_in_date(supply, time) {
+      if first.demands[at].waiting > 0
+          and time <= closing
+          and is_eligible(supply, other, first.portions, time) {
         first.supplies[other].remaining == 0
       }
     }
@@ -130,17 +144,40 @@ pub fn zip_two_periods(
   prove every demand in back_orders {
     every supply in carried {
       time = max(demand.time, supply.arrives)
-      if time <= closing and is_in_date(supply, time) { supply.quantity == 0 }
+      if time <= closing and is_fresh(supply, time) { supply.quantity == 0 }
     }
   }
 
   second = allot.zip(carried, back_orders + later, order, end)
   prove every portion in second.portions { carried[portion.supply].quantity > 0 }
+
+  // What a new demand could use wasn't written off in the first period, and is good in the second.
+  prove every demand in later {
+    every at, supply in supplies {
+      if is_eligible(supply, at, first.portions, demand.time) {
+        first.supplies[at].expired == 0 and is_fresh(carried[at], demand.time)
+      }
+    }
+  }
+
   (first, second)
 }
 
-spec fn is_in_date(supply: Supply, now: Time) -> Bool {
+// Whether the supply could be drawn now, if nothing had been drawn from it yet.
+spec fn is_fresh(supply: Supply, now: Time) -> Bool {
   supply.arrives <= now <= (supply.expires else now)
+    and keeps_from(supply, supply.opened else now, now)
+}
+
+// Whether the supply at `at` could be drawn now, after these portions.
+spec fn is_eligible(supply: Supply, at: Int, portions: [Portion], now: Time) -> Bool {
+  is_fresh(supply, now) and every portion in portions {
+    if portion.supply == at { keeps_from(supply, portion.time, now) }
+  }
+}
+
+spec fn keeps_from(supply: Supply, opened: Time, now: Time) -> Bool {
+  if supply.keeps_for is some(span) { now - opened <= span } else { true }
 }
 
 spec fn is_accepted(demand: Demand, as_of: Time?) -> Bool {

@@ -5,6 +5,7 @@ part of allot
 fn report(take ledger: Ledger, supplies: [Supply], demands: [Demand], as_of: Time?) -> Allotment {
   proved require ledger.left.size == supplies.size and ledger.needed.size == demands.size
   proved require are_real(ledger.portions, supplies.size, ledger.needed.size)
+  proved require ledger.tracks_expiry(supplies)
   claim result.portions == old ledger.portions and result.as_of == as_of
   claim result.is_traceable() and result.judges_expiry(supplies) and result.judges_waiting(demands)
   claim result.demands.size == old ledger.needed.size

@@ -37,8 +37,22 @@ spec fn Allotment.adds_up(self, supplies: [Supply], demands: [Demand]) -> Bool {
     }
 }
 
-spec fn is_eligible(supply: Supply, time: Time) -> Bool {
+// This goes by the supply's own dates alone.
+spec fn is_in_date(supply: Supply, time: Time) -> Bool {
   supply.arrives <= time and if supply.expires is some(expiry) { time <= expiry } else { true }
+}
+
+// The last time at which a supply may be drawn, given the portions that have been drawn from it.
+// With no expiry, or while it's sealed, there's no end before the largest time.
+spec fn last_good_time(supply: Supply, drawn: [Portion]) -> Int {
+  expiry = supply.expires else Time.max_value()
+  span = supply.keeps_for else return expiry
+  first_draw = drawn.first()?.time else Time.max_value()
+  min(expiry, min(supply.opened else first_draw, first_draw) + span)
+}
+
+spec fn is_eligible(supply: Supply, drawn: [Portion], time: Time) -> Bool {
+  supply.arrives <= time <= last_good_time(supply, drawn)
 }
 
 spec fn is_open(demand: Demand, time: Time) -> Bool {
@@ -49,8 +63,20 @@ spec fn is_after(time: Time, as_of: Time?) -> Bool { as_of is some(closing) and 
 
 spec fn are_in_date(portions: [Portion], supplies: [Supply], demands: [Demand]) -> Bool {
   are_real(portions, supplies.size, demands.size) and every portion in portions {
-    is_eligible(supplies[portion.supply], portion.time)
+    is_in_date(supplies[portion.supply], portion.time)
       and is_open(demands[portion.demand], portion.time)
+  }
+}
+
+// Nothing is drawn from a supply that has been open for longer than it keeps, whether it was opened
+// before this call or by another portion.
+spec fn are_fresh(portions: [Portion], supplies: [Supply]) -> Bool {
+  every portion in portions {
+    if supplies.get(portion.supply) is some(supply) and supply.keeps_for is some(span) {
+      portion.time - (supply.opened else portion.time) <= span and every other in portions {
+        if other.supply == portion.supply { portion.time - other.time <= span }
+      }
+    }
   }
 }
 
@@ -127,8 +153,10 @@ spec fn follow_order(
 ) -> Bool {
   are_real(portions, supplies.size, demands.size) and every at, portion in portions {
     every other, supply in supplies {
-      if is_ahead(order, supplies, other, portion.supply) and is_eligible(supply, portion.time) {
-        total(from_supply(portions[..at], other)) == supply.quantity
+      drawn = from_supply(portions[..at], other)
+      if is_ahead(order, supplies, other, portion.supply)
+          and is_eligible(supply, drawn, portion.time) {
+        total(drawn) == supply.quantity
       }
     }
   }
@@ -164,7 +192,7 @@ spec fn Allotment.has_no_needless_wait(
     every time: Time {
       if is_open(demand, time) and not is_after(time, given) and @is_unmet(unmet, time) {
         (every at, supply in supplies {
-          if is_eligible(supply, time) { @is_used_up(at, time) }
+          if is_eligible(supply, from_supply(@portions, at), time) { @is_used_up(at, time) }
         })
           and every portion in @portions {
             if is_earlier(demands, unmet, portion.demand) { portion.time > time }
@@ -186,10 +214,21 @@ spec fn are_whole(portions: [Portion]) -> Bool {
 // What's left of a supply is reported as expired if it expired before `as_of`, and else remains.
 spec fn Allotment.judges_expiry(self, supplies: [Supply]) -> Bool {
   @supplies.size == supplies.size and every at, outcome in @supplies {
-    if supplies[at].expires is some(expiry) and @as_of is some(now) and now > expiry {
+    if @as_of is some(now) and now > last_good_time(supplies[at], outcome.portions) {
       outcome.remaining == 0
     } else {
       outcome.expired == 0
+    }
+  }
+}
+
+// A supply that's still sealed, or has no limit, is written off only after its own expiry.
+spec fn Allotment.spares_sealed(self, supplies: [Supply]) -> Bool {
+  @supplies.size == supplies.size and every at, outcome in @supplies {
+    supply = supplies[at]
+    is_sealed = supply.opened is none and outcome.portions.is_empty()
+    if outcome.expired > 0 and (is_sealed or supply.keeps_for is none) {
+      supply.expires is some(expiry) and @as_of is some(now) and now > expiry
     }
   }
 }

@@ -39,7 +39,7 @@ fn walk(supplies: [Supply], demands: [Demand], order: Order, as_of: Time?) -> Le
     invariant every done in 0..turn { ledger.has_served(turns[done], supplies, demands, as_of) }
     invariant if turn < turns.size {
       start = demands[turns[turn]].time
-      shelf.is_sound(supplies, ledger.left, max(now, start))
+      shelf.is_sound(supplies, ledger, max(now, start))
         and ledger.has_reached(supplies, start, now)
         and every portion in ledger.portions { is_earlier(demands, portion.demand, turns[turn]) }
     }
@@ -54,14 +54,14 @@ fn walk(supplies: [Supply], demands: [Demand], order: Order, as_of: Time?) -> Le
       invariant ledger.is_sound(supplies, demands, order, as_of)
         and is_ranked(shelf.queue, supplies, order)
       invariant every done in 0..turn { ledger.has_served(turns[done], supplies, demands, as_of) }
-      invariant shelf.is_sound(supplies, ledger.left, now) and shelf.has_received(supplies, now)
+      invariant shelf.is_sound(supplies, ledger, now) and shelf.has_received(supplies, now)
       invariant every portion in ledger.portions { not is_earlier(demands, demand, portion.demand) }
       invariant demands[demand].time <= now <= last_chance
       invariant ledger.has_reached(supplies, demands[demand].time, now)
       decreases (ledger.needed[demand], supplies.size - shelf.arrived)
 
       supply = shelf.first_usable(supplies, ledger, now) else {
-        prove every other in 0..supplies.size { not is_usable(supplies, ledger.left, other, now) }
+        prove every other in 0..supplies.size { not ledger.is_usable(supplies, other, now) }
         proof none_arrives_sooner(shelf, supplies, now)
         arrival = shelf.next_arrival(supplies) else break
         if arrival > last_chance { break }
@@ -71,13 +71,13 @@ fn walk(supplies: [Supply], demands: [Demand], order: Order, as_of: Time?) -> Le
       }
 
       prove every other in 0..supplies.size {
-        if is_usable(supplies, ledger.left, other, now) {
-          not is_ahead(order, supplies, other, supply)
-        }
+        if ledger.is_usable(supplies, other, now) { not is_ahead(order, supplies, other, supply) }
       }
 
       spec before = ledger
       ledger.draw(supplies, supply, demand, now)
+      prove ledger.tracks_expiry(supplies) and ledger.keeps_limits(supplies)
+      prove ledger.has_missed_nothing(supplies, demands)
       proof drawing_follows_order(
         before,
         ledger.portions[before.portions.size],
@@ -94,7 +94,7 @@ fn walk(supplies: [Supply], demands: [Demand], order: Order, as_of: Time?) -> Le
 }
 
 fn Ledger.new(supplies: [Supply], demands: [Demand]) -> Ledger {
-  claim result.balances(supplies, demands)
+  claim result.balances(supplies, demands) and result.tracks_expiry(supplies)
 
   Ledger {
     portions: [],
@@ -150,13 +150,11 @@ fn Shelf.next_arrival(self, supplies: [Supply]) -> Time? {
 // Returns the first stocked supply that can be drawn, and drops those ahead of it. They're gone for
 // good, so `now` must never go back.
 fn Shelf.first_usable(edit self, supplies: [Supply], ledger: Ledger, now: Time) -> Size? {
-  proved require @is_sound(supplies, ledger.left, now) and @has_received(supplies, now)
-  claim @is_sound(supplies, ledger.left, now)
-    and @has_received(supplies, now)
-    and @queue == old @queue
-  claim if result is some(supply) { is_usable(supplies, ledger.left, supply, now) }
+  proved require @is_sound(supplies, ledger, now) and @has_received(supplies, now)
+  claim @is_sound(supplies, ledger, now) and @has_received(supplies, now) and @queue == old @queue
+  claim if result is some(supply) { ledger.is_usable(supplies, supply, now) }
   claim every place, other in @queue {
-    if is_usable(supplies, ledger.left, other, now) {
+    if ledger.is_usable(supplies, other, now) {
       result is some(supply) and any first in 0..=place { @queue[first] == supply }
     }
   }

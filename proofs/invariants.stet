@@ -29,11 +29,31 @@ spec fn Ledger.balances(self, supplies: [Supply], demands: [Demand]) -> Bool {
     }
 }
 
-spec fn is_usable(supplies: [Supply], left: [Quantity], supply: Int, now: Time) -> Bool {
+spec fn Ledger.tracks_expiry(self, supplies: [Supply]) -> Bool {
+  @good_until.size == supplies.size and every at, last in @good_until {
+    last == last_good_time(supplies[at], from_supply(@portions, at))
+  }
+}
+
+// No portion is later than its supply's last good time, or more than the supply's limit before it.
+spec fn Ledger.keeps_limits(self, supplies: [Supply]) -> Bool {
+  @good_until.size == supplies.size and every portion in @portions {
+    portion.supply < supplies.size
+      and portion.time <= @good_until[portion.supply]
+      and if supplies[portion.supply].keeps_for is some(span) {
+        @good_until[portion.supply] <= portion.time + span
+      } else {
+        true
+      }
+  }
+}
+
+spec fn Ledger.is_usable(self, supplies: [Supply], supply: Int, now: Time) -> Bool {
   0 <= supply < supplies.size
-    and supply < left.size
-    and left[supply] > 0
-    and is_eligible(supplies[supply], now)
+    and supply < @left.size
+    and supply < @good_until.size
+    and @left[supply] > 0
+    and supplies[supply].arrives <= now <= @good_until[supply]
 }
 
 spec fn Shelf.has_only_arrived(self, supplies: [Supply], now: Time) -> Bool {
@@ -50,6 +70,8 @@ spec fn Ledger.is_sound(
   as_of: Time?,
 ) -> Bool {
   @balances(supplies, demands)
+    and @tracks_expiry(supplies)
+    and @keeps_limits(supplies)
     and are_in_date(@portions, supplies, demands)
     and are_prompt(@portions, supplies, demands)
     and (every portion in @portions { not is_after(portion.time, as_of) })
@@ -68,16 +90,16 @@ spec fn Ledger.is_gone(self, supply: Int, demand: Int, demands: [Demand]) -> Boo
 }
 
 // The supply is eligible at some time from `start` to just before `end`.
-spec fn is_offered(supply: Supply, start: Time, end: Int) -> Bool {
+spec fn is_offered(supply: Supply, good_until: Time, start: Time, end: Int) -> Bool {
   first = max(start, supply.arrives)
-  first < end and is_eligible(supply, first)
+  first < end and first <= good_until
 }
 
 // No demand waited for a portion while there was something that it could have drawn sooner.
 spec fn Ledger.has_missed_nothing(self, supplies: [Supply], demands: [Demand]) -> Bool {
-  every portion in @portions {
+  @good_until.size == supplies.size and every portion in @portions {
     portion.demand < demands.size and every at, supply in supplies {
-      if is_offered(supply, demands[portion.demand].time, portion.time) {
+      if is_offered(supply, @good_until[at], demands[portion.demand].time, portion.time) {
         @is_gone(at, portion.demand, demands)
       }
     }
@@ -95,17 +117,20 @@ spec fn Ledger.has_served(
   if not (0 <= demand < demands.size and @needed.size == demands.size) { return false }
   start = demands[demand].time
   last = min(demands[demand].deadline else start, as_of else Time.max_value())
-  every at, supply in supplies {
-    if @needed[demand] > 0 and is_offered(supply, start, last + 1) { @is_gone(at, demand, demands) }
+  @good_until.size == supplies.size and every at, supply in supplies {
+    if @needed[demand] > 0 and is_offered(supply, @good_until[at], start, last + 1) {
+      @is_gone(at, demand, demands)
+    }
   }
 }
 
 // The walk has reached `now`, and has left nothing behind that was on offer since `start`.
 spec fn Ledger.has_reached(self, supplies: [Supply], start: Time, now: Time) -> Bool {
   @left.size == supplies.size
+    and @good_until.size == supplies.size
     and (every portion in @portions { portion.time <= now })
     and every at, supply in supplies {
-      if is_offered(supply, start, now) { @left[at] == 0 }
+      if is_offered(supply, @good_until[at], start, now) { @left[at] == 0 }
     }
 }
 
@@ -123,16 +148,17 @@ spec fn Shelf.is_sorted(self, supplies: [Supply]) -> Bool {
 
 // Nothing was stocked before it arrived, and the heap has dropped nothing that could still be
 // drawn.
-spec fn Shelf.is_sound(self, supplies: [Supply], left: [Quantity], now: Time) -> Bool {
-  left.size == supplies.size
+spec fn Shelf.is_sound(self, supplies: [Supply], ledger: Ledger, now: Time) -> Bool {
+  ledger.left.size == supplies.size
+    and ledger.good_until.size == supplies.size
     and @is_sorted(supplies)
     and @has_only_arrived(supplies, now)
     and (every at in 0..@arrived { supplies[@queue[@arrivals[at]]].arrives <= now })
     and every at in 0..@arrived {
       supply = @queue[@arrivals[at]]
       @stocked.items().has(@arrivals[at])
-        or left[supply] == 0
-        or (supplies[supply].expires is some(expiry) and expiry < now)
+        or ledger.left[supply] == 0
+        or ledger.good_until[supply] < now
     }
 }
 
@@ -149,10 +175,11 @@ proof fn drawing_follows_order(
   order: Order,
 ) {
   require ledger.balances(supplies, demands),
+    ledger.tracks_expiry(supplies),
     follow_order(ledger.portions, supplies, demands, order)
   require are_real([portion], supplies.size, demands.size)
   require every other in 0..supplies.size {
-    if is_usable(supplies, ledger.left, other, portion.time) {
+    if ledger.is_usable(supplies, other, portion.time) {
       not is_ahead(order, supplies, other, portion.supply)
     }
   }
