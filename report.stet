@@ -5,9 +5,12 @@ part of allot
 fn report(take ledger: Ledger, supplies: [Supply], demands: [Demand], as_of: Time?) -> Allotment {
   proved require ledger.left.size == supplies.size and ledger.needed.size == demands.size
   proved require are_real(ledger.portions, supplies.size, ledger.needed.size)
-  proved require ledger.tracks_expiry(supplies)
+  proved require ledger.good_until.size == supplies.size
   claim result.portions == old ledger.portions and result.as_of == as_of
-  claim result.is_traceable() and result.judges_expiry(supplies) and result.judges_waiting(demands)
+  claim result.is_traceable() and result.judges_waiting(demands)
+
+  // This isn't a `proved require`, since an importer's release would then refuse `must not panic`.
+  claim if (old ledger).tracks_expiry(supplies) { result.judges_expiry(supplies) }
   claim result.demands.size == old ledger.needed.size
   claim every at, outcome in result.demands {
     outcome.shortfall + outcome.waiting == (old ledger.needed)[at]
