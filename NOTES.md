@@ -13,9 +13,9 @@
 7. Closing a period changes nothing: carrying what remains and what's waiting into the next one, in the same order, gives the same books as one call, with the same times on the portions. So an opened supply stays opened, and its count doesn't start again.
 8. A program can use the package whatever it demands of panics and loops, as with `must not panic` or `must terminate`.
 9. A call in which no supply has a limit once opened gives the answers that it would without that feature, at about the same speed.
+10. The closing time may go back. A period that's given no `as_of`, has only carried demands and draws nothing closes at the latest of their own times, even if the period ahead of it closed later.
 
 ## Other rules
-- The closing time may go back. A period that's given no `as_of`, has only carried demands and draws nothing closes at their own time, even if the period ahead of it closed later.
 - Any time is accepted as `opened`, even one before the supply arrives. If the supply is drawn before that time, the count starts at the draw. With no limit, `opened` changes nothing.
 - Even a demand that waits without end is short, and not waiting, if the books close at the largest Int.
 - A supply that expires before it arrives is accepted and never drawn. It remains until its expiry has passed.

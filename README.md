@@ -1,5 +1,5 @@
 # allot
-A Stet package that zips two lists by quantity. You give it supplies and demands, such as sacks of flour and batches of bread. It serves the demands in time order and cuts the supplies to fit, and returns every matched portion, the shortfalls, what expired and what remains. A demand can also wait for a later delivery, as a back order.
+A Stet package that zips two lists by quantity. You give it supplies and demands, such as sacks of flour and batches of bread. It serves the demands in time order and cuts the supplies to fit, and returns every matched portion, the shortfalls, what expired and what remains. A demand can also wait for a later delivery, as a back order, and a supply can keep for only so long once it's opened.
 
 Add it to your project with `stet add PATH/TO/THIS/FOLDER local/allot`.
 
@@ -28,7 +28,7 @@ demo/main.stet is a longer program, with names and calendar dates.
 - An item is known by its position in your list.
 - A quantity is a whole number, 0 or more. Check one from outside with `Quantity.of(n)`, since building an item from a negative number panics.
 - A time is an Int in any unit that you keep to, such as `date.day_number()` or `moment.micros()`.
-- A supply is eligible from when it `arrives` to when it `expires`, including both.
+- A supply is eligible from when it `arrives` to when it `expires`, including both. If you give it `keeps_for`, it can expire sooner once it's opened (see [Once it's opened](#once-its-opened)).
 - A demand takes what there is at its own time. If you give it a `deadline`, it can wait for the rest (see [Back orders](#back-orders)).
 - Of two items with the same time, the one that's listed first counts as the earlier.
 - `as_of` is the closing time, such as today. Nothing is drawn after it, and leftovers are judged at it. If you give none, every supply may be drawn, and the closing time is the latest time at which a demand came or a portion was drawn.
@@ -37,7 +37,7 @@ demo/main.stet is a longer program, with names and calendar dates.
 |-|-|
 | `:oldest_first` | The earliest to arrive. This is the default. |
 | `:newest_first` | The latest to arrive. |
-| `:soonest_expiry_first` | The soonest to expire, and then the oldest. |
+| `:soonest_expiry_first` | The one whose own `expires` is soonest, and then the oldest. |
 | `:by_rank([2, 0, 1])` | The one with the lowest rank, and then the oldest. The list has a rank for each supply. |
 | `allot.order_by(sacks, sack => -sack.quantity)` | The one with the lowest key, and then the oldest. The list can be your own records, one for each supply, and a key can be a number, a text or a tuple. |
 
@@ -59,7 +59,7 @@ demo/main.stet is a longer program, with names and calendar dates.
 
 A supply that hasn't arrived by `as_of` is `remaining` too, unless its expiry has passed. So leave those out when you count the stock on hand.
 
-The time grows as n log n, even if every demand waits at once. A million supplies and a million demands take about a second and 400 MB.
+The time grows as n log n, even if every demand waits at once. A million supplies and a million demands take about a second and 450 MB.
 
 ## Back orders
 A demand is open from its own time to its `deadline`, including both. With no deadline, it's open only at its own time. To wait without end, give `Time.max_value()`.
@@ -82,7 +82,7 @@ fn main() {
 
   // Carry what remains and what's waiting, and then add what's new.
   var stock = List<Supply>(), open = List<Demand>()
-  for at, sack in sacks { stock.push(Supply { ..sack, quantity: first.supplies[at].remaining }) }
+  for at, sack in sacks { stock.push(sack.carry_over(first.supplies[at])) }
   for at, order in orders {
     waiting = first.demands[at].waiting
     if waiting > 0 { open.push(Demand { ..order, quantity: waiting }) }
@@ -101,10 +101,44 @@ fn main() {
 }
 ```
 
+## Once it's opened
+`keeps_for` is how long a supply keeps once it's opened, in the same unit as the times. It's a whole number, 0 or more. Check one from outside with `Span.of(n)`, since a negative one panics, as a quantity does. A supply has no such limit unless you give one.
+
+- A supply is opened when something is first drawn from it. While it's sealed, only its own expiry applies.
+- If it's opened at 5 and keeps for 3, it's eligible up to and including 8, unless its own expiry is sooner. Later draws don't start the count again. With a limit of 0, it's eligible only at the time that it's opened. A limit that would end beyond the largest time never runs out.
+- After that it has expired like any other supply. Demands pass over it, and what's left in it is `expired` if its last good time is before the closing time.
+- Opening a supply doesn't move it in any order.
+- If it was opened before this call, give that time as `opened`. `carry_over` does that for you between periods.
+
+These tubs of cream are dated day 20, but keep for only three days once they're opened.
+
+```stet
+import local/allot { Demand, Supply }
+
+fn main() {
+  tub = Supply { quantity: 10, arrives: 1, expires: 20, keeps_for: 3 }
+  tubs = [tub, tub]
+  first = allot.zip(tubs, [Demand { quantity: 4, time: 5 }], as_of: 7)
+
+  // Tub 0 was opened at 5, so it's good until 8, in the next period too. Tub 1 is still sealed.
+  stock = List.filled_by(tubs.size, at => tubs[at].carry_over(first.supplies[at]))
+  second = allot.zip(stock, [Demand { quantity: 2, time: 8 }, Demand { quantity: 3, time: 9 }])
+
+  for cut in second.portions {
+    // 2 from tub 0 at 8, 3 from tub 1 at 9
+    Console.print("{cut.quantity} from tub {cut.supply} at {cut.time}")
+  }
+
+  Console.print("{second.supplies[0].expired} expired")  // 4 expired
+  Console.print("{second.supplies[1].remaining} remaining")  // 7 remaining
+}
+```
+
 ## The next period
 These steps give the same books as one call, with the same times on the portions.
 
-- Pass each supply again, with its `remaining` as its quantity. List new deliveries after those. They must arrive after the last closing time.
+- Pass each supply again, as `supply.carry_over(outcome)`. That has its `remaining` as its quantity, and says when it was `opened`. If you carry only the quantity, an opened supply counts as sealed again.
+- List new deliveries after those. They must arrive after the last closing time.
 - Pass each waiting demand again, with its `waiting` as its quantity, and its time and deadline unchanged. Keep them in their order, and list new demands after them. Those must be no earlier than the last closing time.
 - Pass the same order, since one that's made again from the new quantities may differ. With new deliveries, a custom order needs more ranks, so call `order_by` again on all of your records, with the carried ones' keys as they were. Don't join the ranks from two calls, since they don't compare.
 
@@ -117,28 +151,32 @@ These hold for every call of `zip`. rules.stet spells them out.
 
 - Each supply's portions, expired and remaining add up exactly to its quantity, and so do each demand's portions, shortfall and waiting.
 - Every portion is drawn while its demand is open and its supply is eligible, and no later than the closing time. It's drawn at its demand's own time, or else at the moment that its supply arrives.
+- Nothing is drawn from a supply that has been open for longer than it keeps, counting from its first portion or from `opened`, whichever is earlier.
+- A supply that's still sealed, or has no limit, expires only by its own expiry.
 - A supply is never touched while one that's ahead of it, and eligible at that time, has anything left.
 - Portions are listed by time, and demands draw by their own times and then as listed.
 - No demand goes short or is kept waiting needlessly. While it's open and unmet, no eligible supply is left with stock in it, and no later demand draws anything. If you give `as_of`, that holds up to then.
 - The closing time is the one that you gave, or else the latest at which a demand came or a portion was drawn.
-- A leftover is reported as expired if its supply expired before the closing time, and otherwise as remaining. What a demand still needs is reported as waiting if its deadline is after the closing time, and otherwise as its shortfall.
+- A leftover is reported as expired if its supply's last good time, by its expiry or its limit, is before the closing time, and otherwise as remaining. What a demand still needs is reported as waiting if its deadline is after the closing time, and otherwise as its shortfall.
 - Each item lists exactly its own portions. No portion is empty, and no two have the same supply and demand.
 - `zip` fails for just the three reasons above, reports the first that applies, and its failure holds the right position or counts. It always ends and never panics, given enough memory.
+
+`carry_over` gives a supply with what remains as its quantity and the same last good time. A sealed supply stays sealed, and nothing else but `opened` changes.
 
 These take several calls. proved.stet spells them out.
 
 - With `order_by`, a supply is never touched while an eligible one with a lower key, or with the same key but older, has anything left. Keys that have a NaN go last, as they're listed. `order_by` always ends and never panics, unless your key function hangs or panics, as `-sack.price` would for the lowest Int.
-- When stock and waiting demands are carried into a second period as described above, with no new supplies listed, no stock is lost or counted twice. A carried demand draws only after the first closing time. A new demand is left unmet only if all that was eligible at its own time was drawn.
+- When stock and waiting demands are carried into a second period as described above, with no new supplies listed, no stock is lost or counted twice. A supply that's opened in the first period isn't drawn in the second once its limit has passed. A carried demand draws only after the first closing time. A new demand is left unmet only if all that was eligible at its own time was drawn.
 
 ### Where the proofs stop
 - They take the standard library's claims as given, such as those of its sorts and its heap. It only assumes some of them.
 - `order_by` is proved for lists of `Int`, `F64`, `Text`, `(Bool, Int)` and `(Text, Int)` that are their own keys. Picking a key out of a record, and other types of key, run the same code but aren't covered in general. They're tested, with tuples of floats, lists and ordered records among the keys.
-- A negative quantity is caught at run time, as you build the item.
+- A negative quantity or limit is caught at run time, as you build the item.
 
 ### What's only tested
 - That carrying stock and waiting demands over several periods, with or without new deliveries, gives the very same books as one call would.
-- That the default order is oldest first, that a supply has no expiry and a demand no deadline unless you give one, and the wording of failures.
+- That the default order is oldest first, that a supply has no expiry or limit and a demand no deadline unless you give one, and the wording of failures.
 - That the examples above, and a program with unusual keys, can be released from another project. So can a program that says `must not panic`, `must only panic explicitly` or `must terminate`, and looks up its own items by the positions that `zip` returns.
-- That a million supplies and a million demands finish, in the right order, with no deadlines and with all of them waiting at once. The time and memory above were measured by hand, and no test holds them to those figures.
+- That a million supplies and a million demands finish, in the right order, with no deadlines and with all of them waiting at once, and that they finish with a limit on every supply. The time and memory above were measured by hand, and no test holds them to those figures.
 
 The tests also compare `zip` with a slow model that goes day by day and hands out one unit at a time.

@@ -29,6 +29,9 @@ expect_output '25 from sack 0' '5 from sack 1' '10 short' '20 expired'
 readme_example 2 > src/main.stet
 expect_output '7 waiting' '7 for order 0 at 6' '2 for order 1 at 6' '3 short'
 
+readme_example 3 > src/main.stet
+expect_output '2 from tub 0 at 8' '3 from tub 1 at 9' '4 expired' '7 remaining'
+
 cat > src/main.stet <<'END'
 import local/allot { Demand, Supply }
 
@@ -86,13 +89,19 @@ fn show(sacks: [Sack], demands: [Demand], order: Order, as_of: Time?) {
   }
 
   for at, sack in sacks { Console.print("{sack.mill} has {week.supplies[at].remaining}") }
+  for at, sack in sacks {
+    if sack.supply.carry_over(week.supplies[at]).opened is some(time) {
+      Console.print("{sack.mill} opened at {time}")
+    }
+  }
+
   for at, outcome in week.demands { Console.print("{outcome.shortfall} of {demands[at].quantity}") }
 }
 
 fn main() {
   today = Env.args().size
   sacks = [
-    Sack { mill: "Weir", supply: Supply { quantity: 5, arrives: -2 } },
+    Sack { mill: "Weir", supply: Supply { quantity: 5, arrives: -2, keeps_for: today } },
     Sack { mill: "Abbey", supply: Supply { quantity: 5, arrives: -1, expires: today } },
   ]
 
@@ -108,8 +117,9 @@ for line in 'must not panic' 'must only panic explicitly' 'must terminate' 'must
   echo "With $line:"
   printf '%s\n\n' 'import local/allot { Demand, Order, Supply, Time }' "$line" |
     cat - strict.txt > src/main.stet
-  expect_output 'Abbey at 0' 'Weir has 5' 'Abbey has 2' '0 of 3' \
+  expect_output 'Abbey at 0' 'Weir has 5' 'Abbey has 2' 'Abbey opened at 0' '0 of 3' \
     'late at 0' 'demand 0 is later than as_of' \
-    'Weir at -3' 'Abbey at -3' 'Weir has 0' 'Abbey has 3' '0 of 7' \
+    'Weir at -3' 'Abbey at -3' 'Weir has 0' 'Abbey has 3' \
+    'Weir opened at -2' 'Abbey opened at -1' '0 of 7' \
     'at 0' 'demand 0 has a deadline before its own time'
 done
