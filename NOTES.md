@@ -6,7 +6,7 @@
 ## Rules that must always hold
 1. Nothing is lost or made up. A supply's portions, expired and remaining add up exactly to its quantity, and so do a demand's portions, shortfall and waiting.
 2. Every portion is drawn while its demand is open and its supply is eligible, and no later than the closing time. So nothing is drawn before it arrives, after it expires, or once it has been open for longer than it keeps.
-3. A supply is never touched while an eligible one ahead of it has anything left, judged at the time of the draw. Opening a supply doesn't move it in any order. In a custom order, that goes by the keys that were given to `order_by`.
+3. A supply is never touched while an eligible one ahead of it has anything left, judged at the time of the draw. In a custom order, that goes by the keys that were given to `order_by`. Opening a supply doesn't move it in any order.
 4. No demand goes short or is kept waiting needlessly. While it's open and unmet, up to the closing time, no eligible supply is left with stock in it, and no later demand draws anything.
 5. Good stock is never written off, and expired stock is never reported as remaining. A supply that's still sealed expires only by its own expiry, and an opened one by that or its limit, whichever comes sooner.
 6. Both sides tell the same story: each portion is listed under its supply and under its demand, and nowhere else.
