@@ -147,7 +147,7 @@ What has expired or gone short is reported only once, so add it up over the peri
 It's best to give each period an `as_of`. With none, a period that has only carried demands and draws nothing closes at the latest of their own times, which may be before the last period closed. The last closing time is then still the later one.
 
 ## What's proved
-These hold for every call of `zip`. rules.stet spells them out.
+These hold for every call of `zip`. rules.stet spells them out. A supply's *last good time* is its expiry, or the end of its limit once opened if that's sooner.
 
 - Each supply's portions, expired and remaining add up exactly to its quantity, and so do each demand's portions, shortfall and waiting.
 - Every portion is drawn while its demand is open and its supply is eligible, and no later than the closing time. It's drawn at its demand's own time, or else at the moment that its supply arrives.
@@ -157,24 +157,32 @@ These hold for every call of `zip`. rules.stet spells them out.
 - Portions are listed by time, and demands draw by their own times and then as listed.
 - No demand goes short or is kept waiting needlessly. While it's open and unmet, no eligible supply is left with stock in it, and no later demand draws anything. If you give `as_of`, that holds up to then.
 - The closing time is the one that you gave, or else the latest at which a demand came or a portion was drawn.
-- A leftover is reported as expired if its supply's last good time, by its expiry or its limit, is before the closing time, and otherwise as remaining. What a demand still needs is reported as waiting if its deadline is after the closing time, and otherwise as its shortfall.
+- A leftover is reported as expired if its supply's last good time is before the closing time, and otherwise as remaining. What a demand still needs is reported as waiting if its deadline is after the closing time, and otherwise as its shortfall.
 - Each item lists exactly its own portions. No portion is empty, and no two have the same supply and demand.
 - `zip` fails for just the three reasons above, reports the first that applies, and its failure holds the right position or counts. It always ends and never panics, given enough memory.
 
-`carry_over` gives a supply with what remains as its quantity and the same last good time. A sealed supply stays sealed, and nothing else but `opened` changes.
+`carry_over` keeps a supply's last good time, and makes what remains its quantity. A sealed supply stays sealed, and nothing else changes but `opened`.
 
-These take several calls. proved.stet spells them out.
+These hold for a custom order from `order_by`, with the keys that are listed under [Where the proofs stop](#where-the-proofs-stop).
 
-- With `order_by`, a supply is never touched while an eligible one with a lower key, or with the same key but older, has anything left. Keys that have a NaN go last, as they're listed. `order_by` always ends and never panics, unless your key function hangs or panics, as `-sack.price` would for the lowest Int.
-- When stock and waiting demands are carried into a second period as described above, with no new supplies listed, no stock is lost or counted twice. A supply that's opened in the first period isn't drawn in the second once its limit has passed. A carried demand draws only after the first closing time. A new demand is left unmet only if all that was eligible at its own time was drawn.
+- A supply is never touched while an eligible one with a lower key, or with the same key but older, has anything left. Keys that have a NaN go last, as they're listed.
+- `order_by` always ends and never panics. Your own key function still can, as `-sack.price` does for the lowest Int.
+
+These hold when you carry stock and waiting demands into a second period, if the first had an `as_of` and the second lists no new supplies. proved.stet spells them out.
+
+- No stock is lost or counted twice.
+- A supply that's opened in the first period isn't drawn in the second once its limit has passed.
+- A carried demand draws only after the first closing time.
+- A new demand is left unmet only if all the stock that was eligible at its own time was drawn.
 
 ### Where the proofs stop
-- They take the standard library's claims as given, such as those of its sorts and its heap. It only assumes some of them.
-- `order_by` is proved for lists of `Int`, `F64`, `Text`, `(Bool, Int)` and `(Text, Int)` that are their own keys. Picking a key out of a record, and other types of key, run the same code but aren't covered in general. They're tested, with tuples of floats, lists and ordered records among the keys.
+- They trust the standard library, such as its sorts and its heap. Some of what it promises is assumed, and not proved.
+- `order_by` is proved for a plain list of keys, as in `order_by(prices, price => price)`, where a key is an `Int`, `F64`, `Text`, `(Bool, Int)` or `(Text, Int)`. Picking a key out of your own records runs the same code, but is only tested. So are other types of key, such as tuples of floats, lists and ordered records.
 - A negative quantity or limit is caught at run time, as you build the item.
 
 ### What's only tested
 - That carrying stock and waiting demands over several periods, with or without new deliveries, gives the very same books as one call would.
+- That the `opened` which `carry_over` fills in is the very time at which the supply was opened.
 - That the default order is oldest first, that a supply has no expiry or limit and a demand no deadline unless you give one, and the wording of failures.
 - That the examples above, and a program with unusual keys, can be released from another project. So can a program that says `must not panic`, `must only panic explicitly` or `must terminate`, and looks up its own items by the positions that `zip` returns.
 - That a million supplies and a million demands finish, in the right order, with no deadlines and with all of them waiting at once, and that they finish with a limit on every supply. The time and memory above were measured by hand, and no test holds them to those figures.
