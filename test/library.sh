@@ -1,5 +1,5 @@
 #!/bin/sh
-# Publishes a library that only zips, and adds it to a program.
+# Publishes libraries that make no demands about panics or loops, and adds one to a program.
 . test/support/kitchen.sh
 
 write_library '' <<'END'
@@ -18,3 +18,10 @@ fn main() {
   Console.print("{kitchen.short(5)}")
 }
 END
+
+# Publishing checks the package's guards even in code that the library never calls, and has less to
+# go on there. So this tries that for all of the package at once.
+write_library '' <<'END'
+pub fn sack(quantity: Size) -> allot.Supply { allot.Supply { quantity, arrives: 0 } }
+END
+publish_library
