@@ -86,8 +86,8 @@ pub fn order_by<Item, Key: Ordered + Copy>(items: [Item], key: fn(Item) -> Key) 
   claim terminates
   claim never panics
 
-  // rules.stet defines this term. proofs/ranks.stet says why `ranks_of` has no claim of its own.
-  claim result is :by_rank(ranks) and are_ranks_of(ranks, items.map(key)) by { unfold ranks_of }
+  // rules.stet defines this term.
+  claim result is :by_rank(ranks) and are_ranks_of(ranks, items.map(key))
 
   :by_rank(ranks_of(items.map(key)))
 }

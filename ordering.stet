@@ -20,17 +20,46 @@ fn drawing_order(supplies: [Supply], order: Order) -> List<Size> {
 }
 
 // Returns how many of the keys are lower than each one.
-fn ranks_of<Key: Ordered + Copy>(keys: [Key]) -> List<Int> {
-  var positions = List.filled_by(keys.size, position => Size(position))
-  positions.sort_by(position => keys[position])
+//
+// A library that imports this can't use claims to show that an index in generic code is in range.
+// So each key is sorted along with its position, and `rank_runs` does the indexing by position.
+fn ranks_of<Key: Ordered + Copy>(take keys: List<Key>) -> List<Int> {
+  claim are_ranks_of(result, old keys)
 
-  var ranks = List.filled(keys.size, 0)
+  spec given = keys
+  var entries = List<(Key, Size)>()
+  entries.reserve(keys.size)
+  for position, key in take keys {
+    invariant entries.size == position
+    invariant every at, entry in entries { entry.1 == at and identical(entry.0, given[at]) }
+
+    entries.push((key, position))
+  }
+
+  entries.sort_by(((key, _)) => key)
+  positions = entries.map(((_, position)) => position)
+  ties = List.filled_by(entries.size, at => at > 0 and entries[at].0 == entries[at - 1].0)
+  prove every entry in entries { entry.1 < given.size and identical(entry.0, given[entry.1]) }
+  prove has_each_position(positions, given.size)
+  prove are_distinct(positions)
+  prove is_sorted_by_key(positions, ties, given)
+
+  ranks = rank_runs(positions, ties)
+  proof all_runs_follow_keys(ranks, positions, ties, given, given.size)
+  ranks
+}
+
+// Ranks each position by the place at which its run of equal keys starts. The positions are in
+// order of their keys, and `ties` says whether each has the same key as the one before it.
+fn rank_runs(positions: [Size], ties: [Bool]) -> List<Int> {
+  proved require ties.size == positions.size
+  proved require every position in positions { position < positions.size }
+  claim result.size == positions.size
+  claim if are_distinct(positions) { are_runs_ranked(result, positions, ties, positions.size) }
+
+  var ranks = List.filled(positions.size, 0)
   for place in 1..positions.size {
-    invariant are_runs_ranked(ranks, positions, keys, min(place, keys.size))
-
-    previous = positions[place - 1]
-    current = positions[place]
-    ranks[current] = if keys[current] == keys[previous] { ranks[previous] } else { place }
+    ranks[positions[place]] = if ties[place] { ranks[positions[place - 1]] } else { place }
   }
 
   ranks
