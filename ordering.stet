@@ -92,5 +92,9 @@ fn sort_positions(edit positions: List<Size>, keys: [Int]) {
     }
   }
 
-  positions.sort_by_int(position => keys[position])
+  // The keys are looked up first. An index in the sort's closure is only proved where the sort is
+  // called, so a library that never gets here couldn't be published.
+  var entries = positions.map(position => (keys[position], position))
+  entries.sort_by_int(((key, _)) => key)
+  positions = entries.map(((_, position)) => position)
 }
