@@ -5,7 +5,7 @@
 
 pub module
 
-part ordering, report, rules, walk, proofs/invariants, proofs/ranks
+part ordering, preconditions, report, rules, walk, proofs/invariants, proofs/ranks
 
 must not panic
 

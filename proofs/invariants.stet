@@ -5,12 +5,6 @@
 
 part of allot
 
-spec fn has_each_position(positions: [Size], count: Size) -> Bool {
-  positions.size == count
-    and (every position in positions { position < count })
-    and every position in 0..count { positions.has(position) }
-}
-
 spec fn is_ranked(queue: [Size], supplies: [Supply], order: Order) -> Bool {
   every j in 0..queue.size {
     every i in 0..j { is_ahead(order, supplies, queue[i], queue[j]) }
@@ -54,12 +48,6 @@ spec fn Ledger.is_usable(self, supplies: [Supply], supply: Int, now: Time) -> Bo
     and supply < @good_until.size
     and @left[supply] > 0
     and supplies[supply].arrives <= now <= @good_until[supply]
-}
-
-spec fn Shelf.has_only_arrived(self, supplies: [Supply], now: Time) -> Bool {
-  every place in @stocked.items() {
-    place < @queue.size and @queue[place] < supplies.size and supplies[@queue[place]].arrives <= now
-  }
 }
 
 spec fn Ledger.is_sound(
@@ -132,39 +120,6 @@ spec fn Ledger.has_reached(self, supplies: [Supply], start: Time, now: Time) -> 
     and every at, supply in supplies {
       if is_offered(supply, @good_until[at], start, now) { @left[at] == 0 }
     }
-}
-
-spec fn Shelf.is_sorted(self, supplies: [Supply]) -> Bool {
-  has_each_position(@queue, supplies.size)
-    and has_each_position(@arrivals, supplies.size)
-    and @arrived <= supplies.size
-    and is_heap(@stocked.items(), (a, b) => a < b)
-    and every j in 0..@arrivals.size {
-      every i in 0..j {
-        supplies[@queue[@arrivals[i]]].arrives <= supplies[@queue[@arrivals[j]]].arrives
-      }
-    }
-}
-
-// Nothing was stocked before it arrived, and the heap has dropped nothing that could still be
-// drawn.
-spec fn Shelf.is_sound(self, supplies: [Supply], ledger: Ledger, now: Time) -> Bool {
-  ledger.left.size == supplies.size
-    and ledger.good_until.size == supplies.size
-    and @is_sorted(supplies)
-    and @has_only_arrived(supplies, now)
-    and (every at in 0..@arrived { supplies[@queue[@arrivals[at]]].arrives <= now })
-    and every at in 0..@arrived {
-      supply = @queue[@arrivals[at]]
-      @stocked.items().has(@arrivals[at])
-        or ledger.left[supply] == 0
-        or ledger.good_until[supply] < now
-    }
-}
-
-spec fn Shelf.has_received(self, supplies: [Supply], now: Time) -> Bool {
-  @is_sorted(supplies)
-    and every at in @arrived..@arrivals.size { supplies[@queue[@arrivals[at]]].arrives > now }
 }
 
 proof fn drawing_follows_order(
