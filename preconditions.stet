@@ -4,7 +4,9 @@
 
 part of allot
 
-spec fn has_each_position(positions: [Size], count: Size) -> Bool {
+// The count isn't a Size. That would put a limit on the lemmas that use this, and importers
+// couldn't then rely on them.
+spec fn has_each_position(positions: [Size], count: Int) -> Bool {
   positions.size == count
     and (every position in positions { position < count })
     and every position in 0..count { positions.has(position) }
