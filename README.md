@@ -138,13 +138,14 @@ fn main() {
 These steps give the same books as one call, with the same times on the portions.
 
 - Pass each supply again, as `supply.carry_over(outcome)`. That has its `remaining` as its quantity, and says when it was `opened`. If you carry only the quantity, an opened supply counts as sealed again.
+- Give `carry_over` the supply's own outcome, since it can't tell whose it is: with another's, a sealed supply of 3 can become an opened supply of 9, with no warning.
 - List new deliveries after those. They must arrive after the last closing time.
 - Pass each waiting demand again, with its `waiting` as its quantity, and its time and deadline unchanged. Keep them in their order, and list new demands after them. Those must be no earlier than the last closing time.
 - Pass the same order, since one that's made again from the new quantities may differ. With new deliveries, a custom order needs more ranks, so call `order_by` again on all of your records, with the carried ones' keys as they were. Don't join the ranks from two calls, since they don't compare.
 
 What has expired or gone short is reported only once, so add it up over the periods. A carried demand's position may change, so keep track of which one it is.
 
-It's best to give each period an `as_of`. With none, a period that has only carried demands and draws nothing closes at the latest of their own times, which may be before the last period closed. The last closing time is then still the later one.
+It's best to give each period an `as_of`. With none, a period that has only carried demands and draws nothing closes at the latest of their own times, which may be before the last period closed. The last closing time is then still the later one. A later period with no demands and no `as_of` counts nothing as expired, so it can differ from one call over a new supply that expires before it arrives.
 
 ## What's proved
 These hold for every call of `zip`. rules.stet spells them out. A supply's *last good time* is its expiry, or the end of its limit once opened if that's sooner.

@@ -100,6 +100,13 @@ test "a supply that expires before it arrives is never drawn" {
   expect allotment.cuts() == [] and allotment.expired() == [5]
 }
 
+test "with no demands and no closing time, even a supply that can never be drawn remains" {
+  supplies = [supply(2, 7, 3)]
+  expect zip(supplies, []).remaining() == [2] and zip(supplies, []).expired() == [0]
+  expect zip(supplies, [], as_of: 6).remaining() == [0]
+  expect zip(supplies, [], as_of: 6).expired() == [2]
+}
+
 test "expiry is judged at the last demand, unless a later time is given" {
   supplies = [supply(5, 1, 4), supply(6, 1, 7), supply(7, 20)]
   demands = [demand(0, 4), demand(1, 2)]
@@ -378,6 +385,19 @@ test "a tub that's carried over keeps the time that it was opened, or stays seal
   expect second.timed_cuts() == [(0, 0, 2, 8), (1, 1, 3, 9)]
   expect second.expired() == [3, 0] and second.remaining() == [0, 7]
   expect stock[0].carry_over(second.supplies[0]) == Supply { ..stock[0], quantity: 0 }
+}
+
+test "a tub that's carried as only its quantity starts its count again" {
+  opened = tub(10, 1, 3)
+  outcome = zip([opened], [demand(4, 5)], as_of: 7).supplies[0]
+  later = [demand(6, 20)]
+  expect zip([Supply { ..opened, quantity: outcome.remaining }], later).shortfalls() == [0]
+  expect zip([opened.carry_over(outcome)], later).shortfalls() == [6]
+}
+
+test "carry_over takes the outcome that it's given, even if it's another supply's" {
+  other = zip([tub(10, 1, 3)], [demand(1, 2)]).supplies[0]
+  expect tub(3, 1, 3).carry_over(other) == Supply { ..tub(9, 1, 3), opened: 2 }
 }
 
 test "carrying an opened tub over doesn't move it in the order" {
