@@ -6,6 +6,10 @@ set -eu
 scratch=$(mktemp -d)
 trap 'rm -rf "$scratch"' EXIT
 
+# Publishing writes package.proved beside the source, so this works on a copy.
+cp -R . "$scratch/allot"
+cd "$scratch/allot"
+
 status=0
 stet publish "$scratch/site" allot 1.0.0 > "$scratch/log" 2>&1 || status=$?
 cat "$scratch/log"
