@@ -36,8 +36,9 @@ fn ranks_of<Key: Ordered + Copy>(take keys: List<Key>) -> List<Int> {
     entries.push((key, position))
   }
 
-  entries.sort_by(((key, _)) => key)
-  positions = entries.map(((_, position)) => position)
+  // With a pattern in place of `entry.0`, texts take three times as long.
+  entries.sort_by(entry => entry.0)
+  positions = entries.map(entry => entry.1)
   ties = List.filled_by(entries.size, at => at > 0 and entries[at].0 == entries[at - 1].0)
   prove every entry in entries { entry.1 < given.size and identical(entry.0, given[entry.1]) }
   prove has_each_position(positions, given.size)
@@ -95,6 +96,6 @@ fn sort_positions(edit positions: List<Size>, keys: [Int]) {
   // The keys are looked up first. An index in the sort's closure is only proved where the sort is
   // called, so a library that never gets here couldn't be published.
   var entries = positions.map(position => (keys[position], position))
-  entries.sort_by_int(((key, _)) => key)
-  positions = entries.map(((_, position)) => position)
+  entries.sort_by_int(entry => entry.0)
+  positions = entries.map(entry => entry.1)
 }
