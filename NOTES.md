@@ -11,7 +11,7 @@ None.
 5. Good stock is never written off, and expired stock is never reported as remaining. A supply that's still sealed expires only by its own expiry, and an opened one by that or its limit, whichever comes sooner.
 6. Both sides tell the same story: each portion is listed under its supply and under its demand, and nowhere else.
 7. Closing a period changes nothing: carrying what remains and what's waiting into the next one, in the same order, gives the same books as one call, with the same times on the portions, within the limits that README.md gives under "The next period". So a supply that's carried with `carry_over` and its own outcome stays opened, and its count doesn't start again. A caller who carries only the quantity starts the count again.
-8. A program can use the package whatever it demands of panics and loops, as with `must not panic` or `must terminate`.
+8. A program or a library can use all of the package whatever it demands of panics and loops, as with `must not panic` or `must terminate`. Such a library can be released, published and added to a program with no error, and the package itself is published with none.
 9. A call in which no supply has a limit once opened gives the answers that it would without that feature, at about the same speed.
 10. The closing time may go back. A period that's given no `as_of`, has only carried demands and draws nothing closes at the latest of their own times, even if the period ahead of it closed later.
 

@@ -1,7 +1,7 @@
 # allot
 A Stet package that zips two lists by quantity. You give it supplies and demands, such as sacks of flour and batches of bread. It serves the demands in time order and cuts the supplies to fit, and returns every matched portion, the shortfalls, what expired and what remains. A demand can also wait for a later delivery, as a back order, and a supply can keep for only so long once it's opened.
 
-Add it to your project with `stet add PATH/TO/THIS/FOLDER local/allot`.
+Add it to your program or library with `stet add PATH/TO/THIS/FOLDER local/allot`.
 
 ```stet
 import local/allot { Demand, Supply }
@@ -186,6 +186,10 @@ These hold when you carry stock and waiting demands into a second period, if the
 - That the `opened` which `carry_over` fills in is the very time at which the supply was opened.
 - That the default order is oldest first, that a supply has no expiry or limit and a demand no deadline unless you give one, and the wording of failures.
 - That the examples above, and a program with unusual keys, can be released from another project. So can a program that says `must not panic`, `must only panic explicitly` or `must terminate`, and looks up its own items by the positions that `zip` returns.
+- That a library can use all of the package, with any of those lines or none and with many kinds of key, and then be released, published and added to a program. One is also built for callers in C.
+- That the package itself is published with no error, and programs that trust it can assume its claims.
 - That a million supplies and a million demands finish, in the right order, with no deadlines and with all of them waiting at once, and that they finish with a limit on every supply. The time and memory above were measured by hand, and no test holds them to those figures.
 
 The tests also compare `zip` with a slow model that goes day by day and hands out one unit at a time.
+
+The scripts in slow/ publish the package, and the larger of those libraries. They take several minutes, and `stet test --scripts` leaves them out, so run each from this folder after you change the code or its proofs.
