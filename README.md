@@ -31,7 +31,7 @@ demo/main.stet is a longer program, with names and calendar dates.
 - A supply is eligible from when it `arrives` to when it `expires`, including both. If you give it `keeps_for`, it can expire sooner once it's opened (see [Once it's opened](#once-its-opened)).
 - A demand takes what there is at its own time. If you give it a `deadline`, it can wait for the rest (see [Back orders](#back-orders)).
 - Of two items with the same time, the one that's listed first counts as the earlier.
-- `as_of` is the closing time, such as today. Nothing is drawn after it, and leftovers are judged at it. If you give none, every supply may be drawn, and the closing time is the latest time at which a demand came or a portion was drawn.
+- `as_of` is the closing time, such as today. Nothing is drawn after it, and leftovers are judged at it. If you give none, every supply may be drawn, and the closing time is the latest time at which a demand came or a portion was drawn. With no demands and no `as_of`, nothing counts as expired.
 
 | Order | Which supply goes first |
 |-|-|
@@ -108,7 +108,7 @@ fn main() {
 - If it's opened at 5 and keeps for 3, it's eligible up to and including 8, unless its own expiry is sooner. Later draws don't start the count again. With a limit of 0, it's eligible only at the time that it's opened. A limit that would end beyond the largest time never runs out.
 - After that it has expired like any other supply. Demands pass over it, and what's left in it is `expired` if its last good time is before the closing time.
 - Opening a supply doesn't move it in any order.
-- If it was opened before this call, give that time as `opened`. `carry_over` does that for you between periods.
+- If it was opened before this call, give that time as `opened`. `carry_over` does that for you between periods. If it's drawn before that time, the count starts at the draw.
 
 These tubs of cream are dated day 20, but keep for only three days once they're opened.
 
