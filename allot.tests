@@ -424,3 +424,59 @@ test "with no limit, it makes no difference when a supply was opened" {
   opened = Supply { ..supply(5, 1), opened: each(Time.min_value(), 1, Time.max_value()) }
   expect zip([opened], [demand(2, 9)]) == zip([supply(5, 1)], [demand(2, 9)])
 }
+
+test "in soonest expiry first, no expiry ties with the largest one" {
+  last = Time.max_value()
+  supplies = [supply(1, 3, expires: last), supply(1, 2), supply(1, 1, expires: last)]
+  allotment = zip(supplies, [demand(3, 5)], :soonest_expiry_first)
+  expect allotment.timed_cuts() == [(2, 0, 1, 5), (1, 0, 1, 5), (0, 0, 1, 5)]
+}
+
+test "a rank may be any Int" {
+  supplies = [supply(1, 0), supply(1, 0), supply(1, 0)]
+  allotment = zip(supplies, [demand(3, 0)], :by_rank([Int.max_value(), 0, Int.min_value()]))
+  expect allotment.timed_cuts() == [(2, 0, 1, 0), (1, 0, 1, 0), (0, 0, 1, 0)]
+}
+
+test "a back order doesn't wait for a better rank" {
+  supplies = [supply(4, 3), supply(4, 3), supply(4, 4)]
+  allotment = zip(supplies, [demand(6, 1, deadline: 9)], :by_rank([5, 2, 0]))
+  expect allotment.timed_cuts() == [(1, 0, 4, 3), (0, 0, 2, 3)]
+  expect allotment.as_of == 3 and allotment.remaining() == [2, 0, 4]
+}
+
+test "with no as_of, one back order moves the closing time for all" {
+  supplies = [supply(10, 30)]
+  demands = [demand(5, 1, deadline: 8), demand(1, 2, deadline: 60)]
+  moved = zip(supplies, demands)
+  expect moved.timed_cuts() == [(0, 1, 1, 30)] and moved.as_of == 30 and moved.remaining() == [9]
+  expect moved.shortfalls() == [5, 0] and moved.waiting() == [0, 0]
+
+  at_2 = zip(supplies, demands, as_of: 2)
+  expect at_2.timed_cuts() == [] and at_2.remaining() == [10]
+  expect at_2.shortfalls() == [0, 0] and at_2.waiting() == [5, 1]
+}
+
+test "back orders share a tub that keeps for 0" {
+  demands = [demand(3, 2, deadline: 9), demand(4, 2, deadline: 9), demand(2, 6, deadline: 9)]
+  allotment = zip([tub(10, 5, keeps_for: 0)], demands)
+  expect allotment.timed_cuts() == [(0, 0, 3, 5), (0, 1, 4, 5)] and allotment.as_of == 6
+  expect allotment.expired() == [3] and allotment.remaining() == [0]
+  expect allotment.shortfalls() == [0, 0, 0] and allotment.waiting() == [0, 0, 2]
+}
+
+test "a tub's limit can run out before it arrives" {
+  cream = Supply { ..tub(10, 9, keeps_for: 3), opened: 2 }
+  at_5 = zip([cream], [], as_of: 5)
+  expect at_5.expired() == [0] and at_5.remaining() == [10]
+
+  at_6 = zip([cream], [], as_of: 6)
+  expect at_6.expired() == [10] and at_6.remaining() == [0]
+}
+
+test "a supply with no limit is carried over as opened, and still keeps for ever" {
+  sack = supply(10, 1)
+  carried_sack = sack.carry_over(zip([sack], [demand(2, 4), demand(3, 6)]).supplies[0])
+  expect carried_sack == Supply { ..sack, quantity: 5, opened: 4 }
+  expect zip([carried_sack], [demand(5, 1000)]).timed_cuts() == [(0, 0, 5, 1000)]
+}
