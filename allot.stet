@@ -50,14 +50,14 @@ pub fn Supply.carry_over(self, outcome: SupplyOutcome) -> Supply {
 }
 
 // Returns the last time at which it may be drawn, as things stand before this call draws on it.
-fn Supply.good_until(self) -> Time {
+fn Supply.last_good_time_at_start(self) -> Time {
   expiry = @expires else Time.max_value()
-  if @opened is some(time) { min(expiry, @keeps_until(time)) } else { expiry }
+  if @opened is some(time) { min(expiry, @end_of_limit(time)) } else { expiry }
 }
 
 // Returns the last time that its limit allows, if it's opened at `time`. Nothing comes after the
 // largest time, so a limit that would end beyond it never runs out.
-fn Supply.keeps_until(self, time: Time) -> Time {
+fn Supply.end_of_limit(self, time: Time) -> Time {
   if @keeps_for is some(span) { time.saturating_add(span) } else { Time.max_value() }
 }
 
@@ -164,8 +164,9 @@ pub fn zip(
 
   claim (fails :wrong_rank_count(_, _)) == not order.fits(supplies.size)
   claim if succeeds { result.adds_up(supplies, demands) }
-  claim if succeeds { are_in_date(result.portions, supplies, demands) }
-  claim if succeeds { are_fresh(result.portions, supplies) }
+  claim if succeeds { are_in_date(result.portions, supplies) }
+  claim if succeeds { are_for_open_demands(result.portions, demands) }
+  claim if succeeds { are_within_limits(result.portions, supplies) }
   claim if succeeds { are_prompt(result.portions, supplies, demands) }
   claim if succeeds { are_in_turn(result.portions, demands) }
   claim if succeeds { follow_order(result.portions, supplies, demands, order) }
@@ -185,7 +186,7 @@ pub fn zip(
 
   // Otherwise the result would mix two times: a supply could "remain" that this demand had to pass
   // over because it had expired.
-  if as_of is some(given) and demands.find_where(demand => demand.time > given) is some(late) {
+  if as_of is some(end) and demands.find_where(demand => demand.time > end) is some(late) {
     fail :demand_after_as_of(late)
   }
 

@@ -34,7 +34,7 @@ spec fn Shelf.has_only_arrived(self, supplies: [Supply], now: Time) -> Bool {
 // drawn.
 spec fn Shelf.is_sound(self, supplies: [Supply], ledger: Ledger, now: Time) -> Bool {
   ledger.left.size == supplies.size
-    and ledger.good_until.size == supplies.size
+    and ledger.last_good_times.size == supplies.size
     and @is_sorted(supplies)
     and @has_only_arrived(supplies, now)
     and (every at in 0..@arrived { supplies[@queue[@arrivals[at]]].arrives <= now })
@@ -42,7 +42,7 @@ spec fn Shelf.is_sound(self, supplies: [Supply], ledger: Ledger, now: Time) -> B
       supply = @queue[@arrivals[at]]
       @stocked.items().has(@arrivals[at])
         or ledger.left[supply] == 0
-        or ledger.good_until[supply] < now
+        or ledger.last_good_times[supply] < now
     }
 }
 

@@ -15,7 +15,7 @@ fn zip_by_keys<Key: Ordered + Copy>(
     keys.size == supplies.size and every at, portion in result.portions {
       every other, supply in supplies {
         if goes_first(supplies, keys, other, portion.supply)
-            and is_eligible(supply, other, result.portions[..at], portion.time) {
+            and is_eligible_after(supply, other, result.portions[..at], portion.time) {
           drawn_from(result.portions[..at], other) == supply.quantity
         }
       }
@@ -94,8 +94,8 @@ pub fn zip_two_periods(
       outcome = second.demands[second.demands.size - later.size + short]
       every at, supply in supplies {
         if outcome.shortfall + outcome.waiting > 0
-            and is_eligible(supply, at, first.portions, demand.time)
-            and is_eligible(supply, at, second.portions, demand.time) {
+            and is_eligible_after(supply, at, first.portions, demand.time)
+            and is_eligible_after(supply, at, second.portions, demand.time) {
           drawn_from(first.portions, at) + drawn_from(second.portions, at) == supply.quantity
         }
       }
@@ -135,7 +135,7 @@ pub fn zip_two_periods(
       time = max(demand.time, supply.arrives)
       if first.demands[at].waiting > 0
           and time <= closing
-          and is_eligible(supply, other, first.portions, time) {
+          and is_eligible_after(supply, other, first.portions, time) {
         first.supplies[other].remaining == 0
       }
     }
@@ -144,7 +144,7 @@ pub fn zip_two_periods(
   prove every demand in back_orders {
     every supply in carried {
       time = max(demand.time, supply.arrives)
-      if time <= closing and is_fresh(supply, time) { supply.quantity == 0 }
+      if time <= closing and is_eligible_at_start(supply, time) { supply.quantity == 0 }
     }
   }
 
@@ -154,8 +154,8 @@ pub fn zip_two_periods(
   // What a new demand could use wasn't written off in the first period, and is good in the second.
   prove every demand in later {
     every at, supply in supplies {
-      if is_eligible(supply, at, first.portions, demand.time) {
-        first.supplies[at].expired == 0 and is_fresh(carried[at], demand.time)
+      if is_eligible_after(supply, at, first.portions, demand.time) {
+        first.supplies[at].expired == 0 and is_eligible_at_start(carried[at], demand.time)
       }
     }
   }
@@ -163,20 +163,20 @@ pub fn zip_two_periods(
   (first, second)
 }
 
-// Whether the supply could be drawn now, if nothing had been drawn from it yet.
-spec fn is_fresh(supply: Supply, now: Time) -> Bool {
+// Whether the supply could be drawn now, as things stand before a call draws on it.
+spec fn is_eligible_at_start(supply: Supply, now: Time) -> Bool {
   supply.arrives <= now <= (supply.expires else now)
-    and keeps_from(supply, supply.opened else now, now)
+    and is_within_limit(supply, supply.opened else now, now)
 }
 
 // Whether the supply at `at` could be drawn now, after these portions.
-spec fn is_eligible(supply: Supply, at: Int, portions: [Portion], now: Time) -> Bool {
-  is_fresh(supply, now) and every portion in portions {
-    if portion.supply == at { keeps_from(supply, portion.time, now) }
+spec fn is_eligible_after(supply: Supply, at: Int, portions: [Portion], now: Time) -> Bool {
+  is_eligible_at_start(supply, now) and every portion in portions {
+    if portion.supply == at { is_within_limit(supply, portion.time, now) }
   }
 }
 
-spec fn keeps_from(supply: Supply, opened: Time, now: Time) -> Bool {
+spec fn is_within_limit(supply: Supply, opened: Time, now: Time) -> Bool {
   if supply.keeps_for is some(span) { now - opened <= span } else { true }
 }
 

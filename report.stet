@@ -2,11 +2,11 @@
 
 part of allot
 
-fn report(take ledger: Ledger, supplies: [Supply], demands: [Demand], as_of: Time?) -> Allotment {
+fn report(take ledger: Ledger, supplies: [Supply], demands: [Demand], closing: Time?) -> Allotment {
   proved require ledger.left.size == supplies.size and ledger.needed.size == demands.size
   proved require are_real(ledger.portions, supplies.size, ledger.needed.size)
-  proved require ledger.good_until.size == supplies.size
-  claim result.portions == old ledger.portions and result.as_of == as_of
+  proved require ledger.last_good_times.size == supplies.size
+  claim result.portions == old ledger.portions and result.as_of == closing
   claim result.is_traceable() and result.judges_waiting(demands)
 
   // This isn't a `proved require`, since an importer's release would then refuse `must not panic`.
@@ -22,19 +22,19 @@ fn report(take ledger: Ledger, supplies: [Supply], demands: [Demand], as_of: Tim
 
   var by_supply = List.filled_by(
     supplies.size,
-    at => settle_supply(ledger.left[at], ledger.good_until[at], as_of),
+    at => settle_supply(ledger.left[at], ledger.last_good_times[at], closing),
   )
-  var by_demand = List.filled_by(demands.size, at => demands[at].settle(ledger.needed[at], as_of))
+  var by_demand = List.filled_by(demands.size, at => demands[at].settle(ledger.needed[at], closing))
   for done, portion in ledger.portions {
     invariant every at, outcome in by_supply {
-      settled = settle_supply(ledger.left[at], ledger.good_until[at], as_of)
+      settled = settle_supply(ledger.left[at], ledger.last_good_times[at], closing)
       outcome.portions == from_supply(ledger.portions[..done], at)
         and outcome.expired == settled.expired
         and outcome.remaining == settled.remaining
     }
 
     invariant every at, outcome in by_demand {
-      settled = demands[at].settle(ledger.needed[at], as_of)
+      settled = demands[at].settle(ledger.needed[at], closing)
       outcome.portions == for_demand(ledger.portions[..done], at)
         and outcome.shortfall == settled.shortfall
         and outcome.waiting == settled.waiting
@@ -44,19 +44,19 @@ fn report(take ledger: Ledger, supplies: [Supply], demands: [Demand], as_of: Tim
     by_demand[portion.demand].portions.push(portion)
   }
 
-  Allotment { portions: ledger.portions, supplies: by_supply, demands: by_demand, as_of }
+  Allotment { portions: ledger.portions, supplies: by_supply, demands: by_demand, as_of: closing }
 }
 
-fn settle_supply(left: Quantity, good_until: Time, as_of: Time?) -> SupplyOutcome {
-  if as_of is some(now) and good_until < now {
+fn settle_supply(left: Quantity, last_good: Time, closing: Time?) -> SupplyOutcome {
+  if closing is some(now) and last_good < now {
     SupplyOutcome { portions: [], expired: left, remaining: 0 }
   } else {
     SupplyOutcome { portions: [], expired: 0, remaining: left }
   }
 }
 
-fn Demand.settle(self, needed: Quantity, as_of: Time?) -> DemandOutcome {
-  if as_of is some(now) and @deadline is some(deadline) and deadline > now {
+fn Demand.settle(self, needed: Quantity, closing: Time?) -> DemandOutcome {
+  if closing is some(now) and @deadline is some(deadline) and deadline > now {
     DemandOutcome { portions: [], shortfall: 0, waiting: needed }
   } else {
     DemandOutcome { portions: [], shortfall: needed, waiting: 0 }

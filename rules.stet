@@ -37,7 +37,7 @@ spec fn Allotment.adds_up(self, supplies: [Supply], demands: [Demand]) -> Bool {
     }
 }
 
-// This goes by the supply's own dates alone.
+// This goes by the supply's own dates alone, and not by its limit once opened.
 spec fn is_in_date(supply: Supply, time: Time) -> Bool {
   supply.arrives <= time and if supply.expires is some(expiry) { time <= expiry } else { true }
 }
@@ -51,6 +51,7 @@ spec fn last_good_time(supply: Supply, drawn: [Portion]) -> Int {
   min(expiry, min(supply.opened else first_draw, first_draw) + span)
 }
 
+// It has arrived, and neither its own expiry nor its limit once opened has passed.
 spec fn is_eligible(supply: Supply, drawn: [Portion], time: Time) -> Bool {
   supply.arrives <= time <= last_good_time(supply, drawn)
 }
@@ -59,18 +60,23 @@ spec fn is_open(demand: Demand, time: Time) -> Bool {
   if demand.deadline is some(last) { demand.time <= time <= last } else { time == demand.time }
 }
 
-spec fn is_after(time: Time, as_of: Time?) -> Bool { as_of is some(closing) and time > closing }
+spec fn is_after(time: Time, end: Time?) -> Bool { end is some(last) and time > last }
 
-spec fn are_in_date(portions: [Portion], supplies: [Supply], demands: [Demand]) -> Bool {
-  are_real(portions, supplies.size, demands.size) and every portion in portions {
-    is_in_date(supplies[portion.supply], portion.time)
-      and is_open(demands[portion.demand], portion.time)
+spec fn are_in_date(portions: [Portion], supplies: [Supply]) -> Bool {
+  every portion in portions {
+    portion.supply < supplies.size and is_in_date(supplies[portion.supply], portion.time)
+  }
+}
+
+spec fn are_for_open_demands(portions: [Portion], demands: [Demand]) -> Bool {
+  every portion in portions {
+    portion.demand < demands.size and is_open(demands[portion.demand], portion.time)
   }
 }
 
 // Nothing is drawn from a supply that has been open for longer than it keeps, whether it was opened
 // before this call or by another portion.
-spec fn are_fresh(portions: [Portion], supplies: [Supply]) -> Bool {
+spec fn are_within_limits(portions: [Portion], supplies: [Supply]) -> Bool {
   every portion in portions {
     if supplies.get(portion.supply) is some(supply) and supply.keeps_for is some(span) {
       portion.time - (supply.opened else portion.time) <= span and every other in portions {
@@ -181,16 +187,16 @@ spec fn Allotment.is_used_up(self, supply: Int, time: Time) -> Bool {
 }
 
 // At any time when a demand is open and unmet, no eligible supply is left with stock in it, and no
-// later demand has drawn anything. If no closing time was given, that holds however late the time.
+// later demand has drawn anything. If no `as_of` was given, that holds however late the time.
 spec fn Allotment.has_no_needless_wait(
   self,
   supplies: [Supply],
   demands: [Demand],
-  given: Time?,
+  as_of: Time?,
 ) -> Bool {
   every unmet, demand in demands {
     every time: Time {
-      if is_open(demand, time) and not is_after(time, given) and @is_unmet(unmet, time) {
+      if is_open(demand, time) and not is_after(time, as_of) and @is_unmet(unmet, time) {
         (every at, supply in supplies {
           if is_eligible(supply, from_supply(@portions, at), time) { @is_used_up(at, time) }
         })
@@ -211,10 +217,11 @@ spec fn are_whole(portions: [Portion]) -> Bool {
   }
 }
 
-// What's left of a supply is reported as expired if it expired before `as_of`, and else remains.
+// What's left of a supply has expired if its last good time is before the closing time, and else
+// it remains.
 spec fn Allotment.judges_expiry(self, supplies: [Supply]) -> Bool {
   @supplies.size == supplies.size and every at, outcome in @supplies {
-    if @as_of is some(now) and now > last_good_time(supplies[at], outcome.portions) {
+    if @as_of is some(closing) and closing > last_good_time(supplies[at], outcome.portions) {
       outcome.remaining == 0
     } else {
       outcome.expired == 0
@@ -228,12 +235,13 @@ spec fn Allotment.spares_sealed(self, supplies: [Supply]) -> Bool {
     supply = supplies[at]
     is_sealed = supply.opened is none and outcome.portions.is_empty()
     if outcome.expired > 0 and (is_sealed or supply.keeps_for is none) {
-      supply.expires is some(expiry) and @as_of is some(now) and now > expiry
+      supply.expires is some(expiry) and @as_of is some(closing) and closing > expiry
     }
   }
 }
 
-// What a demand still needs is waiting if its deadline is after `as_of`, and else its shortfall.
+// What a demand still needs is waiting if its deadline is after the closing time, and else it's its
+// shortfall.
 spec fn Allotment.judges_waiting(self, demands: [Demand]) -> Bool {
   @demands.size == demands.size and every at, outcome in @demands {
     if demands[at].deadline is some(deadline) and is_after(deadline, @as_of) {
@@ -244,18 +252,18 @@ spec fn Allotment.judges_waiting(self, demands: [Demand]) -> Bool {
   }
 }
 
-// No demand came after `as_of`, and nothing was drawn after it. It's the time that was given, or
-// else one at which a demand came or a portion was drawn.
+// No demand came after `closing`, and nothing was drawn after it. It's the caller's `as_of`, or
+// else a time at which a demand came or a portion was drawn.
 spec fn is_closing_time(
+  closing: Time?,
   as_of: Time?,
-  given: Time?,
   demands: [Demand],
   portions: [Portion],
 ) -> Bool {
-  now = as_of else return given is none and demands.size == 0 and portions.size == 0
+  now = closing else return as_of is none and demands.size == 0 and portions.size == 0
   demands.all(demand => demand.time <= now)
     and portions.all(portion => portion.time <= now)
-    and if given is some(time) {
+    and if as_of is some(time) {
       now == time
     } else {
       demands.any(demand => demand.time == now) or portions.any(portion => portion.time == now)

@@ -8,7 +8,7 @@ type Ledger {
   left: List<Quantity>,
   needed: List<Quantity>,
   // The last time at which each supply may be drawn. Opening it can bring that forward.
-  good_until: List<Time>,
+  last_good_times: List<Time>,
 }
 
 // Finds the supply to draw from next. Each supply enters and leaves the heap at most once, so no
@@ -100,7 +100,7 @@ fn Ledger.new(supplies: [Supply], demands: [Demand]) -> Ledger {
     portions: [],
     left: supplies.map(supply => supply.quantity),
     needed: demands.map(demand => demand.quantity),
-    good_until: supplies.map(supply => supply.good_until()),
+    last_good_times: supplies.map(supply => supply.last_good_time_at_start()),
   }
 }
 
@@ -112,7 +112,7 @@ fn Ledger.draw(edit self, supplies: [Supply], supply: Size, demand: Size, time: 
   @portions.push(Portion { supply, demand, quantity, time })
 
   // The first draw opens the supply. A later one would give a later end, so it changes nothing.
-  @good_until[supply] = min(@good_until[supply], supplies[supply].keeps_until(time))
+  @last_good_times[supply] = min(@last_good_times[supply], supplies[supply].end_of_limit(time))
 }
 
 fn Shelf.new(supplies: [Supply], order: Order) -> Shelf {
@@ -164,7 +164,7 @@ fn Shelf.first_usable(edit self, supplies: [Supply], ledger: Ledger, now: Time) 
 
     // The heap's top is its lowest place, so no stocked supply is ahead of this one.
     proof heap_root_is_minimum(@stocked.items(), is_lower)
-    if ledger.left[supply] > 0 and now <= ledger.good_until[supply] { return supply }
+    if ledger.left[supply] > 0 and now <= ledger.last_good_times[supply] { return supply }
     @stocked.pop(is_lower)
   }
 

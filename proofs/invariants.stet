@@ -24,18 +24,18 @@ spec fn Ledger.balances(self, supplies: [Supply], demands: [Demand]) -> Bool {
 }
 
 spec fn Ledger.tracks_expiry(self, supplies: [Supply]) -> Bool {
-  @good_until.size == supplies.size and every at, last in @good_until {
+  @last_good_times.size == supplies.size and every at, last in @last_good_times {
     last == last_good_time(supplies[at], from_supply(@portions, at))
   }
 }
 
 // No portion is later than its supply's last good time, or more than the supply's limit before it.
 spec fn Ledger.keeps_limits(self, supplies: [Supply]) -> Bool {
-  @good_until.size == supplies.size and every portion in @portions {
+  @last_good_times.size == supplies.size and every portion in @portions {
     portion.supply < supplies.size
-      and portion.time <= @good_until[portion.supply]
+      and portion.time <= @last_good_times[portion.supply]
       and if supplies[portion.supply].keeps_for is some(span) {
-        @good_until[portion.supply] <= portion.time + span
+        @last_good_times[portion.supply] <= portion.time + span
       } else {
         true
       }
@@ -45,9 +45,9 @@ spec fn Ledger.keeps_limits(self, supplies: [Supply]) -> Bool {
 spec fn Ledger.is_usable(self, supplies: [Supply], supply: Int, now: Time) -> Bool {
   0 <= supply < supplies.size
     and supply < @left.size
-    and supply < @good_until.size
+    and supply < @last_good_times.size
     and @left[supply] > 0
-    and supplies[supply].arrives <= now <= @good_until[supply]
+    and supplies[supply].arrives <= now <= @last_good_times[supply]
 }
 
 spec fn Ledger.is_sound(
@@ -60,7 +60,8 @@ spec fn Ledger.is_sound(
   @balances(supplies, demands)
     and @tracks_expiry(supplies)
     and @keeps_limits(supplies)
-    and are_in_date(@portions, supplies, demands)
+    and are_in_date(@portions, supplies)
+    and are_for_open_demands(@portions, demands)
     and are_prompt(@portions, supplies, demands)
     and (every portion in @portions { not is_after(portion.time, as_of) })
     and @has_missed_nothing(supplies, demands)
@@ -78,16 +79,16 @@ spec fn Ledger.is_gone(self, supply: Int, demand: Int, demands: [Demand]) -> Boo
 }
 
 // The supply is eligible at some time from `start` to just before `end`.
-spec fn is_offered(supply: Supply, good_until: Time, start: Time, end: Int) -> Bool {
+spec fn is_offered(supply: Supply, last_good: Time, start: Time, end: Int) -> Bool {
   first = max(start, supply.arrives)
-  first < end and first <= good_until
+  first < end and first <= last_good
 }
 
 // No demand waited for a portion while there was something that it could have drawn sooner.
 spec fn Ledger.has_missed_nothing(self, supplies: [Supply], demands: [Demand]) -> Bool {
-  @good_until.size == supplies.size and every portion in @portions {
+  @last_good_times.size == supplies.size and every portion in @portions {
     portion.demand < demands.size and every at, supply in supplies {
-      if is_offered(supply, @good_until[at], demands[portion.demand].time, portion.time) {
+      if is_offered(supply, @last_good_times[at], demands[portion.demand].time, portion.time) {
         @is_gone(at, portion.demand, demands)
       }
     }
@@ -105,8 +106,8 @@ spec fn Ledger.has_served(
   if not (0 <= demand < demands.size and @needed.size == demands.size) { return false }
   start = demands[demand].time
   last = min(demands[demand].deadline else start, as_of else Time.max_value())
-  @good_until.size == supplies.size and every at, supply in supplies {
-    if @needed[demand] > 0 and is_offered(supply, @good_until[at], start, last + 1) {
+  @last_good_times.size == supplies.size and every at, supply in supplies {
+    if @needed[demand] > 0 and is_offered(supply, @last_good_times[at], start, last + 1) {
       @is_gone(at, demand, demands)
     }
   }
@@ -115,10 +116,10 @@ spec fn Ledger.has_served(
 // The walk has reached `now`, and has left nothing behind that was on offer since `start`.
 spec fn Ledger.has_reached(self, supplies: [Supply], start: Time, now: Time) -> Bool {
   @left.size == supplies.size
-    and @good_until.size == supplies.size
+    and @last_good_times.size == supplies.size
     and (every portion in @portions { portion.time <= now })
     and every at, supply in supplies {
-      if is_offered(supply, @good_until[at], start, now) { @left[at] == 0 }
+      if is_offered(supply, @last_good_times[at], start, now) { @left[at] == 0 }
     }
 }
 

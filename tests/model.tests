@@ -107,13 +107,18 @@ fn model_portions(sacks: [Sack], batches: [Batch], rule: Rule, last_day: Int) ->
   portions
 }
 
-fn model(sacks: [Sack], batches: [Batch], rule: Rule, given: Int?) -> Allotment {
-  portions = model_portions(sacks, batches, rule, given else 4)
+fn model(sacks: [Sack], batches: [Batch], rule: Rule, as_of: Int?) -> Allotment {
+  portions = model_portions(sacks, batches, rule, as_of else 4)
   days = batches.map(batch => Int(batch.day)) + portions.map(portion => portion.time)
-  as_of = given else days.max()
+  closing = as_of else days.max()
   supplies = List.filled_by(sacks.size, at => {
     left = sacks[at].amount - taken_from(portions, at)
-    expired = if as_of is some(day) and is_spoiled(sacks[at], at, portions, day) { left } else { 0 }
+    expired = if closing is some(day) and is_spoiled(sacks[at], at, portions, day) {
+      left
+    } else {
+      0
+    }
+
     own = portions.filter(portion => portion.supply == at)
     SupplyOutcome { portions: own, expired, remaining: left - expired }
   })
@@ -121,11 +126,11 @@ fn model(sacks: [Sack], batches: [Batch], rule: Rule, given: Int?) -> Allotment 
   demands = List.filled_by(batches.size, at => {
     own = portions.filter(portion => portion.demand == at)
     needed = batches[at].amount - given_to(portions, at)
-    waiting = if as_of is some(day) and is_open(batches[at], day + 1) { needed } else { 0 }
+    waiting = if closing is some(day) and is_open(batches[at], day + 1) { needed } else { 0 }
     DemandOutcome { portions: own, shortfall: needed - waiting, waiting }
   })
 
-  Allotment { portions, supplies, demands, as_of }
+  Allotment { portions, supplies, demands, as_of: closing }
 }
 
 fn expect_agreement(sacks: [Sack], batches: [Batch], rule: Rule, as_of: Int?) {
