@@ -64,8 +64,7 @@ for line in 'must not panic' 'must only panic explicitly' 'must terminate' 'must
   cat "$scratch/generic" >> kitchen.stet
   cleanly release
   publish_library
-  expect_program "$abbey" "$weir" "$abbey" "$weir" "$abbey" "$weir" "$weir" "$abbey" "$weir" \
-    "$abbey" 'late at 3' <<END
+  release_program "$kitchen" local/kitchen <<END
 import local/kitchen
 
 $line
@@ -79,4 +78,6 @@ fn main() {
   Console.print(kitchen.describe(sacks, 3, by_initial, 2))
 }
 END
+  printf '%s\n' "$abbey" "$weir" "$abbey" "$weir" "$abbey" "$weir" "$weir" "$abbey" "$weir" \
+    "$abbey" 'late at 3' | expect_output
 done

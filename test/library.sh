@@ -10,7 +10,7 @@ pub fn short(quantity: Size) -> Int fails allot.Problem {
 END
 publish_library
 
-expect_program 2 0 <<'END'
+release_program "$kitchen" local/kitchen <<'END'
 import local/kitchen
 
 fn main() {
@@ -18,6 +18,7 @@ fn main() {
   Console.print("{kitchen.short(5)}")
 }
 END
+printf '%s\n' 2 0 | expect_output
 
 # Publishing checks the package's guards even in code that the library never calls, and has less to
 # go on there. So this tries that for all of the package at once.

@@ -15,10 +15,11 @@ cleanly release
 cleanly release kitchen.stet --lib c -o "$scratch/c"
 publish_library
 
-expect_program '[3, 1, 0, 2]' <<'END'
+release_program "$kitchen" local/kitchen <<'END'
 import local/kitchen
 
 must not panic
 
 fn main() { Console.print("{kitchen.cheapest_first([2.5, 1.25, 2.5, 0.75])}") }
 END
+echo '[3, 1, 0, 2]' | expect_output
