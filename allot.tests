@@ -1,4 +1,4 @@
-fn supply(
+pub fn supply(
   quantity: Quantity,
   arrives: Time,
   expires: Time? = none,
@@ -7,7 +7,7 @@ fn supply(
   Supply { quantity, arrives, expires, keeps_for }
 }
 
-fn demand(quantity: Quantity, time: Time, deadline: Time? = none) -> Demand {
+pub fn demand(quantity: Quantity, time: Time, deadline: Time? = none) -> Demand {
   Demand { quantity, time, deadline }
 }
 
@@ -388,43 +388,6 @@ test "a supply that's given no limit keeps for ever once it's opened" {
 
 test "a negative number isn't a span" { expect Span.of(-1) is none and Span.of(0) == 0 }
 
-test "a tub that's carried over keeps the time that it was opened, or stays sealed" {
-  tubs = [supply(10, 1, keeps_for: 3), supply(10, 1, keeps_for: 3)]
-  first = zip(tubs, [demand(4, 5), demand(1, 6)], as_of: 6)
-  stock = [tubs[0].carry_over(first.supplies[0]), tubs[1].carry_over(first.supplies[1])]
-  expect stock == [Supply { ..tubs[0], quantity: 5, opened: 5 }, tubs[1]]
-
-  idle = zip(stock, [], as_of: 7)
-  expect stock[0].carry_over(idle.supplies[0]) == stock[0]
-  expect zip(stock, [], as_of: 9).expired() == [5, 0]
-
-  second = zip(stock, [demand(2, 8), demand(3, 9)])
-  expect second.cuts() == [(0, 0, 2, 8), (1, 1, 3, 9)]
-  expect second.expired() == [3, 0] and second.remaining() == [0, 7]
-  expect stock[0].carry_over(second.supplies[0]) == Supply { ..stock[0], quantity: 0 }
-}
-
-test "a tub that's carried as only its quantity starts its count again" {
-  opened = supply(10, 1, keeps_for: 3)
-  outcome = zip([opened], [demand(4, 5)], as_of: 7).supplies[0]
-  later = [demand(6, 20)]
-  expect zip([Supply { ..opened, quantity: outcome.remaining }], later).shortfalls() == [0]
-  expect zip([opened.carry_over(outcome)], later).shortfalls() == [6]
-}
-
-test "carry_over takes the outcome that it's given, even if it's another supply's" {
-  other = zip([supply(10, 1, keeps_for: 3)], [demand(1, 2)]).supplies[0]
-  expect supply(3, 1, keeps_for: 3).carry_over(other)
-    == Supply { ..supply(9, 1, keeps_for: 3), opened: 2 }
-}
-
-test "carrying an opened tub over doesn't move it in the order" {
-  cream = supply(10, 1, expires: 20, keeps_for: 5)
-  first = zip([cream], [demand(2, 2)], :soonest_expiry_first)
-  stock = [cream.carry_over(first.supplies[0]), supply(4, 3, expires: 15)]
-  expect zip(stock, [demand(5, 4)], :soonest_expiry_first).cuts() == [(1, 0, 4, 4), (0, 0, 1, 4)]
-}
-
 test "a tub may have been opened before it arrives" {
   cream = Supply { ..supply(10, 5, keeps_for: 3), opened: 2 }
   allotment = zip([cream], [demand(1, 4), demand(1, 5), demand(1, 6)])
@@ -490,11 +453,4 @@ test "a tub's limit can run out before it arrives" {
 
   at_6 = zip([cream], [], as_of: 6)
   expect at_6.expired() == [10] and at_6.remaining() == [0]
-}
-
-test "a supply with no limit is carried over as opened, and still keeps for ever" {
-  sack = supply(10, 1)
-  carried_sack = sack.carry_over(zip([sack], [demand(2, 4), demand(3, 6)]).supplies[0])
-  expect carried_sack == Supply { ..sack, quantity: 5, opened: 4 }
-  expect zip([carried_sack], [demand(5, 1000)]).cuts() == [(0, 0, 5, 1000)]
 }
