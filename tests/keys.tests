@@ -30,20 +30,20 @@ fn expect_key_order<Key: Ordered + Copy>(choices: [Key]) {
   }
 }
 
-test "whole numbers" {
+test "order_by sorts whole numbers" {
   expect_key_order([Int.min_value(), -256, -1, 0, 1, 255, 256, 1 << 32, Int.max_value()])
 }
 
-test "floats, where both zeros tie and NaNs go last" {
+test "order_by sorts floats, where both zeros tie and NaNs go last" {
   infinity = F64.infinity()
   expect_key_order([-infinity, -1.5, -0.0, 0.0, 1.0e-320, 1.5, infinity, nan, -nan])
 }
 
-test "texts, including those that only differ late" {
+test "order_by sorts texts, including those that only differ late" {
   expect_key_order<Text>(["", "\0", "a", "a\0", "ab", "B", "é", "Abbey Mill 10", "Abbey Mill 9"])
 }
 
-test "tuples" {
+test "order_by sorts tuples" {
   expect_key_order<(Bool, Text, Int)>([
     (false, "b", 1),
     (false, "b", -1),
@@ -53,11 +53,11 @@ test "tuples" {
   ])
 }
 
-test "tuples of floats, where a NaN in any part goes last" {
+test "order_by sorts tuples of floats, where a NaN in any part goes last" {
   expect_key_order([(-0.0, 2.0), (0.0, 1.0), (0.0, 2.0), (-1.0, nan), (nan, -1.0), (3.0, 0.0)])
 }
 
-test "lists of floats, where a NaN in any item goes last" {
+test "order_by sorts lists of floats, where a NaN in any item goes last" {
   expect_key_order<List<F64>>([[], [0.0], [-0.0, 2.0], [0.0, 1.0], [-1.0, nan], [nan], [3.0]])
 }
 
@@ -65,7 +65,7 @@ data Grade { protein: Int, mill: Text }
 
 Grade is Ordered
 
-test "the caller's own ordered records" {
+test "order_by sorts the caller's own ordered records" {
   expect_key_order([
     Grade { protein: 9, mill: "Weir" },
     Grade { protein: 12, mill: "Abbey" },
