@@ -30,23 +30,36 @@ fn is_sound(allotment: Allotment, supplies: [Supply], demands: [Demand]) -> Bool
   })
 }
 
-// The supply with the lowest key should go first.
-fn key_of(order: Order, supplies: [Supply], at: Int) -> (Int, Int, Int) {
+// The orders that are tried. The last is a custom one.
+type Rule = oldest_first | newest_first | soonest_expiry_first | largest_first
+
+fn order_of(rule: Rule, supplies: [Supply]) -> Order {
+  match rule {
+    :oldest_first => :oldest_first
+    :newest_first => :newest_first
+    :soonest_expiry_first => :soonest_expiry_first
+    :largest_first => allot.order_by(supplies, supply => -supply.quantity)
+  }
+}
+
+// The supply with the lowest key should go first. This goes by the rule, and not by the ranks that
+// `order_by` made for it, so that those are checked too.
+fn key_of(rule: Rule, supplies: [Supply], at: Int) -> (Int, Int, Int) {
   supply = supplies[at]
-  match order {
+  match rule {
     :oldest_first => (0, supply.arrives, at)
     :newest_first => (0, -supply.arrives, -at)
     :soonest_expiry_first => (supply.expires else Int.max_value(), supply.arrives, at)
-    :by_rank(_) => (-supply.quantity, supply.arrives, at)
+    :largest_first => (-supply.quantity, supply.arrives, at)
   }
 }
 
 // Has one demand draw all the supplies, once they've all arrived and before any has expired.
-fn draws_in_order(supplies: [Supply], order: Order) -> Bool {
+fn draws_in_order(supplies: [Supply], order: Order, rule: Rule) -> Bool {
   stock =
     supplies.map(supply => Supply { ..supply, expires: supply.expires.map(time => time + count) })
   portions = allot.zip(stock, [Demand { quantity: Int.max_value(), time: count }], order).portions
-  keys = portions.map(portion => key_of(order, stock, portion.supply))
+  keys = portions.map(portion => key_of(rule, stock, portion.supply))
   keys.size == stock.count(supply => supply.quantity > 0) and keys.is_sorted()
 }
 
@@ -91,14 +104,9 @@ fn main() -> u8 {
   // These are so short that many supplies run out of time with something left.
   tubs = supplies.map(supply => Supply { ..supply, keeps_for: rng.below(3) })
 
-  orders = [
-    ("oldest first", Order.oldest_first),
-    ("newest first", Order.newest_first),
-    ("soonest expiry first", Order.soonest_expiry_first),
-    ("largest first", allot.order_by(supplies, supply => -supply.quantity)),
-  ]
-
-  for (name, order) in orders {
+  for rule in Rule.all {
+    name = rule.name
+    order = order_of(rule, supplies)
     if not zips_soundly(name, supplies, demands, order)
         or not zips_soundly("{name}, all waiting", supplies, back_orders, order)
         or not zips_soundly("{name}, with limits", tubs, demands, order) {
@@ -106,7 +114,7 @@ fn main() -> u8 {
       return 1
     }
 
-    if not draws_in_order(supplies, order) {
+    if not draws_in_order(supplies, order, rule) {
       Log.line("the supplies weren't drawn in order")
       return 1
     }
