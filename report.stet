@@ -24,7 +24,10 @@ fn report(take ledger: Ledger, supplies: [Supply], demands: [Demand], closing: T
     supplies.size,
     at => settle_supply(ledger.left[at], ledger.last_good_times[at], closing),
   )
-  var by_demand = List.filled_by(demands.size, at => demands[at].settle(ledger.needed[at], closing))
+  var by_demand = List.filled_by(
+    demands.size,
+    at => settle_demand(ledger.needed[at], demands[at].deadline, closing),
+  )
   for done, portion in ledger.portions {
     invariant every at, outcome in by_supply {
       settled = settle_supply(ledger.left[at], ledger.last_good_times[at], closing)
@@ -34,7 +37,7 @@ fn report(take ledger: Ledger, supplies: [Supply], demands: [Demand], closing: T
     }
 
     invariant every at, outcome in by_demand {
-      settled = demands[at].settle(ledger.needed[at], closing)
+      settled = settle_demand(ledger.needed[at], demands[at].deadline, closing)
       outcome.portions == for_demand(ledger.portions[..done], at)
         and outcome.shortfall == settled.shortfall
         and outcome.waiting == settled.waiting
@@ -47,6 +50,7 @@ fn report(take ledger: Ledger, supplies: [Supply], demands: [Demand], closing: T
   Allotment { portions: ledger.portions, supplies: by_supply, demands: by_demand, as_of: closing }
 }
 
+// Says whether what's left of a supply has expired or remains. `report` adds its portions.
 fn settle_supply(left: Quantity, last_good: Time, closing: Time?) -> SupplyOutcome {
   if closing is some(now) and last_good < now {
     SupplyOutcome { portions: [], expired: left, remaining: 0 }
@@ -55,8 +59,9 @@ fn settle_supply(left: Quantity, last_good: Time, closing: Time?) -> SupplyOutco
   }
 }
 
-fn Demand.settle(self, needed: Quantity, closing: Time?) -> DemandOutcome {
-  if closing is some(now) and @deadline is some(deadline) and deadline > now {
+// Says whether what a demand still needs is waiting or short. `report` adds its portions.
+fn settle_demand(needed: Quantity, deadline: Time?, closing: Time?) -> DemandOutcome {
+  if closing is some(now) and deadline is some(last) and last > now {
     DemandOutcome { portions: [], shortfall: 0, waiting: needed }
   } else {
     DemandOutcome { portions: [], shortfall: needed, waiting: 0 }
