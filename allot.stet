@@ -136,9 +136,12 @@ Problem is Shown {
 // supplies that are eligible at its time, in the given order, and then on later ones as they
 // arrive, until it's met or its deadline has passed. Neither list has to be sorted.
 //
+// A supply is eligible from its arrival to its last good time. That's its own expiry or, once it's
+// opened, the end of its `keeps_for` if that's sooner. The first draw opens it.
+//
 // `as_of` is the closing time, such as today, and nothing is drawn after it. If you give none,
 // every supply may be drawn, and it's the latest time at which a demand came or a portion was
-// drawn. What's left of a supply counts as expired if it expired before then.
+// drawn. What's left of a supply counts as expired if its last good time is before then.
 pub fn zip(
   supplies: [Supply],
   demands: [Demand],
@@ -148,7 +151,8 @@ pub fn zip(
   claim terminates
   claim never panics
 
-  // rules.stet defines these terms.
+  // It refuses its input for just three reasons, and reports the first that applies. rules.stet
+  // defines the terms in these claims and the rest.
   claim fails
     == (not order.fits(supplies.size)
       or has_demand_after(demands, as_of)
@@ -163,22 +167,38 @@ pub fn zip(
   }
 
   claim (fails :wrong_rank_count(_, _)) == not order.fits(supplies.size)
+
+  // Nothing is lost or made up.
   claim if succeeds { result.adds_up(supplies, demands) }
+
+  // Both sides tell the same story, and what one demand drew from one supply is one portion.
+  claim if succeeds { result.is_traceable() }
+  claim if succeeds { are_whole(result.portions) }
+
+  // Only good stock is drawn, by its own dates and by its limit once opened.
   claim if succeeds { are_in_date(result.portions, supplies) }
-  claim if succeeds { are_for_open_demands(result.portions, demands) }
   claim if succeeds { are_within_limits(result.portions, supplies) }
+
+  // A supply is never touched while an eligible one ahead of it has anything left.
+  claim if succeeds { follow_order(result.portions, supplies, demands, order) }
+
+  // Demands draw while they're open, as soon as they can and in turn, and never wait needlessly.
+  claim if succeeds { are_for_open_demands(result.portions, demands) }
   claim if succeeds { are_prompt(result.portions, supplies, demands) }
   claim if succeeds { are_in_turn(result.portions, demands) }
-  claim if succeeds { follow_order(result.portions, supplies, demands, order) }
   claim if succeeds { result.has_no_needless_wait(supplies, demands, as_of) }
-  claim if succeeds { are_whole(result.portions) }
-  claim if succeeds { result.is_traceable() }
-  claim if succeeds { result.judges_expiry(supplies) }
-  claim if succeeds { result.spares_sealed(supplies) }
-  claim if succeeds { result.judges_waiting(demands) }
+
+  // The books close at the right time, which decides what has expired and what's still waiting.
   claim if succeeds {
     is_closing_time(result.as_of, as_of, demands, result.portions)
   }
+
+  claim if succeeds { result.judges_expiry(supplies) }
+  claim if succeeds { result.judges_waiting(demands) }
+
+  // A limit never writes off sealed stock. This follows from `judges_expiry`, but is worded without
+  // `last_good_time`, so it would fail if that term and the code had the same mistake.
+  claim if succeeds { result.spares_sealed(supplies) }
 
   if order is :by_rank(ranks) and ranks.size != supplies.size {
     fail :wrong_rank_count(ranks.size, supplies.size)

@@ -1,6 +1,9 @@
-// The terms that the claims on `zip` are written in. They share no code with it.
+// The terms that the claims on `zip`, `carry_over` and `order_by` are written in. They share no
+// code with those functions, so that one mistake can't get into both.
 
 part of allot
+
+// Terms that several rules use
 
 spec fn from_supply(portions: [Portion], supply: Int) -> [Portion] {
   portions.filter(portion => portion.supply == supply)
@@ -17,29 +20,6 @@ spec fn are_real(portions: [Portion], supply_count: Int, demand_count: Int) -> B
   every portion in portions {
     portion.supply < supply_count and portion.demand < demand_count and portion.quantity > 0
   }
-}
-
-// Each item lists just its own portions, in order.
-spec fn Allotment.is_traceable(self) -> Bool {
-  are_real(@portions, @supplies.size, @demands.size)
-    and (every at, outcome in @supplies { outcome.portions == from_supply(@portions, at) })
-    and every at, outcome in @demands { outcome.portions == for_demand(@portions, at) }
-}
-
-spec fn Allotment.adds_up(self, supplies: [Supply], demands: [Demand]) -> Bool {
-  @supplies.size == supplies.size
-    and @demands.size == demands.size
-    and (every at, outcome in @supplies {
-      total(outcome.portions) + outcome.expired + outcome.remaining == supplies[at].quantity
-    })
-    and every at, outcome in @demands {
-      total(outcome.portions) + outcome.shortfall + outcome.waiting == demands[at].quantity
-    }
-}
-
-// This goes by the supply's own dates alone, and not by its limit once opened.
-spec fn is_in_date(supply: Supply, time: Time) -> Bool {
-  supply.arrives <= time and if supply.expires is some(expiry) { time <= expiry } else { true }
 }
 
 // The last time at which a supply may be drawn, given the portions that have been drawn from it.
@@ -62,15 +42,74 @@ spec fn is_open(demand: Demand, time: Time) -> Bool {
 
 spec fn is_after(time: Time, end: Time?) -> Bool { end is some(last) and time > last }
 
-spec fn are_in_date(portions: [Portion], supplies: [Supply]) -> Bool {
-  every portion in portions {
-    portion.supply < supplies.size and is_in_date(supplies[portion.supply], portion.time)
+// When `zip` refuses its input
+
+spec fn Order.fits(self, supply_count: Int) -> Bool {
+  if self is :by_rank(ranks) { ranks.size == supply_count } else { true }
+}
+
+spec fn has_demand_after(demands: [Demand], as_of: Time?) -> Bool {
+  as_of is some(now) and demands.any(demand => demand.time > now)
+}
+
+// The demand at `late` is later than `as_of`, and none that's listed before it is.
+spec fn is_first_late(late: Int, demands: [Demand], as_of: Time?) -> Bool {
+  as_of is some(now)
+    and 0 <= late < demands.size
+    and demands[late].time > now
+    and every at in 0..late { demands[at].time <= now }
+}
+
+spec fn has_early_deadline(demand: Demand) -> Bool {
+  demand.deadline is some(deadline) and deadline < demand.time
+}
+
+// The demand at `early` has a deadline before its own time, and none that's listed before it has.
+spec fn is_first_early(early: Int, demands: [Demand]) -> Bool {
+  0 <= early < demands.size
+    and has_early_deadline(demands[early])
+    and every at in 0..early { not has_early_deadline(demands[at]) }
+}
+
+// Nothing is lost or made up, and both sides tell the same story
+
+spec fn Allotment.adds_up(self, supplies: [Supply], demands: [Demand]) -> Bool {
+  @supplies.size == supplies.size
+    and @demands.size == demands.size
+    and (every at, outcome in @supplies {
+      total(outcome.portions) + outcome.expired + outcome.remaining == supplies[at].quantity
+    })
+    and every at, outcome in @demands {
+      total(outcome.portions) + outcome.shortfall + outcome.waiting == demands[at].quantity
+    }
+}
+
+// Each item lists just its own portions, in order.
+spec fn Allotment.is_traceable(self) -> Bool {
+  are_real(@portions, @supplies.size, @demands.size)
+    and (every at, outcome in @supplies { outcome.portions == from_supply(@portions, at) })
+    and every at, outcome in @demands { outcome.portions == for_demand(@portions, at) }
+}
+
+// What one demand drew from one supply is a single portion.
+spec fn are_whole(portions: [Portion]) -> Bool {
+  every j in 0..portions.size {
+    every i in 0..j {
+      portions[i].supply != portions[j].supply or portions[i].demand != portions[j].demand
+    }
   }
 }
 
-spec fn are_for_open_demands(portions: [Portion], demands: [Demand]) -> Bool {
+// Only good stock is drawn
+
+// This goes by the supply's own dates alone, and not by its limit once opened.
+spec fn is_in_date(supply: Supply, time: Time) -> Bool {
+  supply.arrives <= time and if supply.expires is some(expiry) { time <= expiry } else { true }
+}
+
+spec fn are_in_date(portions: [Portion], supplies: [Supply]) -> Bool {
   every portion in portions {
-    portion.demand < demands.size and is_open(demands[portion.demand], portion.time)
+    portion.supply < supplies.size and is_in_date(supplies[portion.supply], portion.time)
   }
 }
 
@@ -86,28 +125,7 @@ spec fn are_within_limits(portions: [Portion], supplies: [Supply]) -> Bool {
   }
 }
 
-// Each portion is drawn at its demand's own time, or else at the moment that its supply arrives.
-spec fn are_prompt(portions: [Portion], supplies: [Supply], demands: [Demand]) -> Bool {
-  are_real(portions, supplies.size, demands.size) and every portion in portions {
-    portion.time == max(demands[portion.demand].time, supplies[portion.supply].arrives)
-  }
-}
-
-spec fn is_earlier(demands: [Demand], a: Int, b: Int) -> Bool {
-  0 <= a < demands.size
-    and 0 <= b < demands.size
-    and (demands[a].time < demands[b].time or (demands[a].time == demands[b].time and a < b))
-}
-
-// The portions are listed by time, and no demand draws after a later one has.
-spec fn are_in_turn(portions: [Portion], demands: [Demand]) -> Bool {
-  every j in 0..portions.size {
-    every i in 0..j {
-      portions[i].time <= portions[j].time
-        and not is_earlier(demands, portions[j].demand, portions[i].demand)
-    }
-  }
-}
+// Which supply goes first
 
 spec fn is_older(supplies: [Supply], a: Int, b: Int) -> Bool {
   0 <= a < supplies.size
@@ -134,22 +152,6 @@ spec fn is_ahead(order: Order, supplies: [Supply], a: Int, b: Int) -> Bool {
   }
 }
 
-// A key that has a NaN is the only kind that isn't equal to itself.
-spec fn has_nan<Key: Exact + Ordered>(key: Key) -> Bool { key != key }
-
-// Whether the key at `a` goes before the one at `b`. Those that have a NaN go last, as listed.
-spec fn has_lower_key<Key: Exact + Ordered>(keys: [Key], a: Int, b: Int) -> Bool {
-  if not (0 <= a < keys.size and 0 <= b < keys.size) { return false }
-  if has_nan(keys[a]) { has_nan(keys[b]) and a < b } else { has_nan(keys[b]) or keys[a] < keys[b] }
-}
-
-// Any two ranks compare as their keys do, so equal keys have the same rank.
-spec fn are_ranks_of<Key: Exact + Ordered>(ranks: [Int], keys: [Key]) -> Bool {
-  ranks.size == keys.size and every a in 0..keys.size {
-    every b in 0..keys.size { (ranks[a] < ranks[b]) == has_lower_key(keys, a, b) }
-  }
-}
-
 // Before each portion was drawn, every eligible supply ahead of its own had been drawn in full.
 spec fn follow_order(
   portions: [Portion],
@@ -164,6 +166,37 @@ spec fn follow_order(
           and is_eligible(supply, drawn, portion.time) {
         total(drawn) == supply.quantity
       }
+    }
+  }
+}
+
+// When a demand draws
+
+spec fn are_for_open_demands(portions: [Portion], demands: [Demand]) -> Bool {
+  every portion in portions {
+    portion.demand < demands.size and is_open(demands[portion.demand], portion.time)
+  }
+}
+
+// Each portion is drawn at its demand's own time, or else at the moment that its supply arrives.
+spec fn are_prompt(portions: [Portion], supplies: [Supply], demands: [Demand]) -> Bool {
+  are_real(portions, supplies.size, demands.size) and every portion in portions {
+    portion.time == max(demands[portion.demand].time, supplies[portion.supply].arrives)
+  }
+}
+
+spec fn is_earlier(demands: [Demand], a: Int, b: Int) -> Bool {
+  0 <= a < demands.size
+    and 0 <= b < demands.size
+    and (demands[a].time < demands[b].time or (demands[a].time == demands[b].time and a < b))
+}
+
+// The portions are listed by time, and no demand draws after a later one has.
+spec fn are_in_turn(portions: [Portion], demands: [Demand]) -> Bool {
+  every j in 0..portions.size {
+    every i in 0..j {
+      portions[i].time <= portions[j].time
+        and not is_earlier(demands, portions[j].demand, portions[i].demand)
     }
   }
 }
@@ -208,49 +241,7 @@ spec fn Allotment.has_no_needless_wait(
   }
 }
 
-// What one demand drew from one supply is a single portion.
-spec fn are_whole(portions: [Portion]) -> Bool {
-  every j in 0..portions.size {
-    every i in 0..j {
-      portions[i].supply != portions[j].supply or portions[i].demand != portions[j].demand
-    }
-  }
-}
-
-// What's left of a supply has expired if its last good time is before the closing time, and else
-// it remains.
-spec fn Allotment.judges_expiry(self, supplies: [Supply]) -> Bool {
-  @supplies.size == supplies.size and every at, outcome in @supplies {
-    if @as_of is some(closing) and closing > last_good_time(supplies[at], outcome.portions) {
-      outcome.remaining == 0
-    } else {
-      outcome.expired == 0
-    }
-  }
-}
-
-// A supply that's still sealed, or has no limit, is written off only after its own expiry.
-spec fn Allotment.spares_sealed(self, supplies: [Supply]) -> Bool {
-  @supplies.size == supplies.size and every at, outcome in @supplies {
-    supply = supplies[at]
-    is_sealed = supply.opened is none and outcome.portions.is_empty()
-    if outcome.expired > 0 and (is_sealed or supply.keeps_for is none) {
-      supply.expires is some(expiry) and @as_of is some(closing) and closing > expiry
-    }
-  }
-}
-
-// What a demand still needs is waiting if its deadline is after the closing time, and else it's its
-// shortfall.
-spec fn Allotment.judges_waiting(self, demands: [Demand]) -> Bool {
-  @demands.size == demands.size and every at, outcome in @demands {
-    if demands[at].deadline is some(deadline) and is_after(deadline, @as_of) {
-      outcome.shortfall == 0
-    } else {
-      outcome.waiting == 0
-    }
-  }
-}
+// Closing the books
 
 // No demand came after `closing`, and nothing was drawn after it. It's the caller's `as_of`, or
 // else a time at which a demand came or a portion was drawn.
@@ -270,29 +261,55 @@ spec fn is_closing_time(
     }
 }
 
-spec fn has_demand_after(demands: [Demand], as_of: Time?) -> Bool {
-  as_of is some(now) and demands.any(demand => demand.time > now)
+// What's left of a supply has expired if its last good time is before the closing time, and else
+// it remains.
+spec fn Allotment.judges_expiry(self, supplies: [Supply]) -> Bool {
+  @supplies.size == supplies.size and every at, outcome in @supplies {
+    if @as_of is some(closing) and closing > last_good_time(supplies[at], outcome.portions) {
+      outcome.remaining == 0
+    } else {
+      outcome.expired == 0
+    }
+  }
 }
 
-// The demand at `late` is later than `as_of`, and none that's listed before it is.
-spec fn is_first_late(late: Int, demands: [Demand], as_of: Time?) -> Bool {
-  as_of is some(now)
-    and 0 <= late < demands.size
-    and demands[late].time > now
-    and every at in 0..late { demands[at].time <= now }
+// What a demand still needs is waiting if its deadline is after the closing time, and else it's its
+// shortfall.
+spec fn Allotment.judges_waiting(self, demands: [Demand]) -> Bool {
+  @demands.size == demands.size and every at, outcome in @demands {
+    if demands[at].deadline is some(deadline) and is_after(deadline, @as_of) {
+      outcome.shortfall == 0
+    } else {
+      outcome.waiting == 0
+    }
+  }
 }
 
-spec fn has_early_deadline(demand: Demand) -> Bool {
-  demand.deadline is some(deadline) and deadline < demand.time
+// A supply that's still sealed, or has no limit, is written off only after its own expiry.
+spec fn Allotment.spares_sealed(self, supplies: [Supply]) -> Bool {
+  @supplies.size == supplies.size and every at, outcome in @supplies {
+    supply = supplies[at]
+    is_sealed = supply.opened is none and outcome.portions.is_empty()
+    if outcome.expired > 0 and (is_sealed or supply.keeps_for is none) {
+      supply.expires is some(expiry) and @as_of is some(closing) and closing > expiry
+    }
+  }
 }
 
-// The demand at `early` has a deadline before its own time, and none that's listed before it has.
-spec fn is_first_early(early: Int, demands: [Demand]) -> Bool {
-  0 <= early < demands.size
-    and has_early_deadline(demands[early])
-    and every at in 0..early { not has_early_deadline(demands[at]) }
+// The ranks that `order_by` gives
+
+// A key that has a NaN is the only kind that isn't equal to itself.
+spec fn has_nan<Key: Exact + Ordered>(key: Key) -> Bool { key != key }
+
+// Whether the key at `a` goes before the one at `b`. Those that have a NaN go last, as listed.
+spec fn has_lower_key<Key: Exact + Ordered>(keys: [Key], a: Int, b: Int) -> Bool {
+  if not (0 <= a < keys.size and 0 <= b < keys.size) { return false }
+  if has_nan(keys[a]) { has_nan(keys[b]) and a < b } else { has_nan(keys[b]) or keys[a] < keys[b] }
 }
 
-spec fn Order.fits(self, supply_count: Int) -> Bool {
-  if self is :by_rank(ranks) { ranks.size == supply_count } else { true }
+// Any two ranks compare as their keys do, so equal keys have the same rank.
+spec fn are_ranks_of<Key: Exact + Ordered>(ranks: [Int], keys: [Key]) -> Bool {
+  ranks.size == keys.size and every a in 0..keys.size {
+    every b in 0..keys.size { (ranks[a] < ranks[b]) == has_lower_key(keys, a, b) }
+  }
 }
