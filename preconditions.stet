@@ -50,3 +50,8 @@ spec fn Shelf.has_received(self, supplies: [Supply], now: Time) -> Bool {
   @is_sorted(supplies)
     and every at in @arrived..@arrivals.size { supplies[@queue[@arrivals[at]]].arrives > now }
 }
+
+// What each step of the walk needs, so that its indexes are in range and its shelf is right.
+spec fn Walk.is_well_formed(self) -> Bool {
+  @ledger.needed.size == @demands.size and @shelf.is_sound(@supplies, @ledger, @now)
+}

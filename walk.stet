@@ -1,4 +1,8 @@
-// Walks the demands through time, and cuts the supplies to fit.
+// Walks the demands through time, and cuts the supplies to fit. `walk` picks each demand in turn,
+// and `serve` has it `draw` or `wait_for_delivery` until it's finished.
+//
+// To follow the walk, skip the claims, invariants and proofs, which never run. Their terms are in
+// preconditions.stet and proofs/invariants.stet.
 
 part of allot
 
@@ -23,74 +27,113 @@ type Shelf {
   stocked: Heap<Size> = Heap(),
 }
 
-// A demand only waits while there's nothing to draw, and then it's first in line for whatever
-// comes. So each demand is finished before the next one starts, and the time never goes back.
+// A walk that's under way: what the caller passed, and how far it has got.
+type Walk {
+  supplies: [Supply],
+  demands: [Demand],
+  order: read Order,
+  as_of: Time?,
+  shelf: Shelf,
+  ledger: Ledger,
+  now: Time = Time.min_value(),
+}
+
+// Serves the demands one at a time, earliest first. A demand only waits while there's nothing to
+// draw, and then it's first in line for whatever comes. So each can be finished before the next one
+// starts, and the time never goes back.
 fn walk(supplies: [Supply], demands: [Demand], order: Order, as_of: Time?) -> Ledger {
   proved require order.fits(supplies.size)
   claim result.is_sound(supplies, demands, order, as_of)
   claim every demand in 0..demands.size { result.has_served(demand, supplies, demands, as_of) }
 
-  var shelf = Shelf.new(supplies, order), ledger = Ledger.new(supplies, demands)
-  var now = Time.min_value()
+  shelf = Shelf.new(supplies, order)
+  ledger = Ledger.new(supplies, demands)
+  var state = Walk { supplies, demands, order, as_of, shelf, ledger }
   turns = positions_by(demands.map(demand => demand.time))
   for turn, demand in turns {
-    invariant ledger.is_sound(supplies, demands, order, as_of)
-      and is_ranked(shelf.queue, supplies, order)
-    invariant every done in 0..turn { ledger.has_served(turns[done], supplies, demands, as_of) }
-    invariant if turn < turns.size {
-      start = demands[turns[turn]].time
-      shelf.is_sound(supplies, ledger, max(now, start))
-        and ledger.has_reached(supplies, start, now)
-        and every portion in ledger.portions { is_earlier(demands, portion.demand, turns[turn]) }
-    }
+    invariant state.is_well_formed() and state.is_between_turns(turns, turn)
 
-    // An earlier demand may have waited past this one's time, or even past its deadline.
-    now = max(now, demands[demand].time)
-    last_chance = min(demands[demand].open_until(), as_of else Time.max_value())
-    if now > last_chance { continue }
-
-    shelf.receive(supplies, now)
-    while ledger.needed[demand] > 0 {
-      invariant ledger.is_sound(supplies, demands, order, as_of)
-        and is_ranked(shelf.queue, supplies, order)
-      invariant every done in 0..turn { ledger.has_served(turns[done], supplies, demands, as_of) }
-      invariant shelf.is_sound(supplies, ledger, now) and shelf.has_received(supplies, now)
-      invariant every portion in ledger.portions { not is_earlier(demands, demand, portion.demand) }
-      invariant demands[demand].time <= now <= last_chance
-      invariant ledger.has_reached(supplies, demands[demand].time, now)
-      decreases (ledger.needed[demand], supplies.size - shelf.arrived)
-
-      supply = shelf.first_usable(supplies, ledger, now) else {
-        prove every other in 0..supplies.size { not ledger.is_usable(supplies, other, now) }
-        proof none_arrives_sooner(shelf, supplies, now)
-        arrival = shelf.next_arrival(supplies) else break
-        if arrival > last_chance { break }
-        now = arrival
-        shelf.receive(supplies, now)
-        continue
-      }
-
-      prove every other in 0..supplies.size {
-        if ledger.is_usable(supplies, other, now) { not is_ahead(order, supplies, other, supply) }
-      }
-
-      spec before = ledger
-      ledger.draw(supplies, supply, demand, now)
-      prove ledger.tracks_expiry(supplies) and ledger.keeps_limits(supplies)
-      prove ledger.has_missed_nothing(supplies, demands)
-      proof drawing_follows_order(
-        before,
-        ledger.portions[before.portions.size],
-        supplies,
-        demands,
-        order,
-      )
-    }
-
-    prove ledger.has_served(demand, supplies, demands, as_of)
+    state.serve(demand)
   }
 
-  ledger
+  state.ledger
+}
+
+// Draws for one demand, and waits whenever there's nothing to draw, until it's met or out of time.
+fn Walk.serve(edit self, demand: Size) {
+  proved require @is_well_formed() and demand < @demands.size
+  spec was_ready = (old self).is_ready_for(demand)
+  claim @is_well_formed()
+  claim if was_ready { @has_served(demand) }
+  claim if was_ready { @is_serving(demand) and @keeps_served(old self) }
+
+  // An earlier demand may have waited past this one's time, or even past its deadline.
+  @now = max(@now, @demands[demand].time)
+  last_chance = min(@demands[demand].open_until(), @as_of else Time.max_value())
+  if @now > last_chance { return }
+
+  @shelf.receive(@supplies, @now)
+  while @ledger.needed[demand] > 0 {
+    invariant @is_well_formed() and @shelf.has_received(@supplies, @now) and @now <= last_chance
+    invariant if was_ready { @is_serving(demand) and @keeps_served(old self) }
+    decreases (@ledger.needed[demand], @supplies.size - @shelf.arrived)
+
+    if @shelf.first_usable(@supplies, @ledger, @now) is some(supply) {
+      @draw(supply, demand)
+    } else if not @wait_for_delivery(last_chance) {
+      return
+    }
+  }
+}
+
+// Draws all that it can, which either empties the supply or meets the demand.
+fn Walk.draw(edit self, supply: Size, demand: Size) {
+  proved require @is_well_formed() and supply < @supplies.size and demand < @demands.size
+  spec was_due = (old self).is_next_draw(supply, demand)
+  claim if was_due { @is_serving(demand) and @keeps_served(old self) }
+
+  quantity = min(@ledger.left[supply], @ledger.needed[demand])
+  @ledger.left[supply] -= quantity
+  @ledger.needed[demand] -= quantity
+  @ledger.portions.push(Portion { supply, demand, quantity, time: @now })
+
+  // The first draw opens the supply. A later one would give a later end, so it changes nothing.
+  end_of_limit = @supplies[supply].end_of_limit(@now)
+  @ledger.last_good_times[supply] = min(@ledger.last_good_times[supply], end_of_limit)
+
+  proof if was_due {
+    // The supply's new last good time is the right one, and none of its portions is later.
+    prove @ledger.tracks_expiry(@supplies) and @ledger.keeps_limits(@supplies)
+
+    // The demand couldn't have drawn anything sooner.
+    prove @ledger.has_missed_nothing(@supplies, @demands)
+
+    // The supply wasn't touched ahead of its turn.
+    portion = @ledger.portions[old @ledger.portions.size]
+    drawing_follows_order(old @ledger, portion, @supplies, @demands, @order)
+  }
+}
+
+// Moves on to the next delivery, and stocks all that arrives then. If there's none by
+// `last_chance`, it changes nothing and returns false.
+fn Walk.wait_for_delivery(edit self, last_chance: Time) -> Bool {
+  proved require @is_well_formed() and @shelf.has_received(@supplies, @now)
+  claim @is_well_formed() and @shelf.has_received(@supplies, @now)
+  claim @shelf.queue == old @shelf.queue
+  claim if result { old @now < @now <= last_chance } else { @now == old @now }
+  claim if result { @shelf.arrived > old @shelf.arrived }
+  claim every supply in @supplies {
+    if old @now < supply.arrives <= last_chance { result and @now <= supply.arrives }
+  }
+
+  // No delivery is skipped, since the shelf has them in the order that they arrive.
+  proof none_arrives_sooner(@shelf, @supplies, @now)
+
+  arrival = @shelf.next_arrival(@supplies) else return false
+  if arrival > last_chance { return false }
+  @now = arrival
+  @shelf.receive(@supplies, @now)
+  true
 }
 
 fn Ledger.new(supplies: [Supply], demands: [Demand]) -> Ledger {
@@ -102,17 +145,6 @@ fn Ledger.new(supplies: [Supply], demands: [Demand]) -> Ledger {
     needed: demands.map(demand => demand.quantity),
     last_good_times: supplies.map(supply => supply.last_good_time_at_start()),
   }
-}
-
-// Draws all that it can, which either empties the supply or meets the demand.
-fn Ledger.draw(edit self, supplies: [Supply], supply: Size, demand: Size, time: Time) {
-  quantity = min(@left[supply], @needed[demand])
-  @left[supply] -= quantity
-  @needed[demand] -= quantity
-  @portions.push(Portion { supply, demand, quantity, time })
-
-  // The first draw opens the supply. A later one would give a later end, so it changes nothing.
-  @last_good_times[supply] = min(@last_good_times[supply], supplies[supply].end_of_limit(time))
 }
 
 fn Shelf.new(supplies: [Supply], order: Order) -> Shelf {

@@ -42,6 +42,7 @@ spec fn Ledger.keeps_limits(self, supplies: [Supply]) -> Bool {
   }
 }
 
+// The supply is eligible now, and has something left.
 spec fn Ledger.is_usable(self, supplies: [Supply], supply: Int, now: Time) -> Bool {
   0 <= supply < supplies.size
     and supply < @left.size
@@ -120,6 +121,62 @@ spec fn Ledger.has_reached(self, supplies: [Supply], start: Time, now: Time) -> 
     and (every portion in @portions { portion.time <= now })
     and every at, supply in supplies {
       if is_offered(supply, @last_good_times[at], start, now) { @left[at] == 0 }
+    }
+}
+
+// Nothing that the walk has done so far breaks a rule.
+spec fn Walk.is_sound(self) -> Bool {
+  @ledger.is_sound(@supplies, @demands, @order, @as_of)
+    and is_ranked(@shelf.queue, @supplies, @order)
+}
+
+spec fn Walk.has_served(self, demand: Int) -> Bool {
+  @ledger.has_served(demand, @supplies, @demands, @as_of)
+}
+
+// Each demand that had been served before still has been.
+spec fn Walk.keeps_served(self, before: Walk) -> Bool {
+  every demand in 0..@demands.size {
+    if before.has_served(demand) { @has_served(demand) }
+  }
+}
+
+// The demands that come before `turn` have been served, and the next one can start.
+spec fn Walk.is_between_turns(self, turns: [Size], turn: Int) -> Bool {
+  0 <= turn <= turns.size
+    and @is_sound()
+    and (every done in 0..turn { @has_served(turns[done]) })
+    and (turn == turns.size or @is_ready_for(turns[turn]))
+}
+
+// Only earlier demands have drawn, and the walk has passed nothing that this one could have used.
+spec fn Walk.is_ready_for(self, demand: Int) -> Bool {
+  0 <= demand < @demands.size
+    and @is_sound()
+    and @ledger.has_reached(@supplies, @demands[demand].time, @now)
+    and every portion in @ledger.portions { is_earlier(@demands, portion.demand, demand) }
+}
+
+// The same, once the demand's time has come and it may have drawn too.
+spec fn Walk.is_serving(self, demand: Int) -> Bool {
+  0 <= demand < @demands.size
+    and @is_sound()
+    and @demands[demand].time <= @now
+    and @ledger.has_reached(@supplies, @demands[demand].time, @now)
+    and every portion in @ledger.portions { not is_earlier(@demands, demand, portion.demand) }
+}
+
+// The demand is open and still needs something, and no usable supply is ahead of this one.
+spec fn Walk.is_next_draw(self, supply: Int, demand: Int) -> Bool {
+  @is_serving(demand)
+    and @ledger.needed[demand] > 0
+    and is_open(@demands[demand], @now)
+    and not is_after(@now, @as_of)
+    and @ledger.is_usable(@supplies, supply, @now)
+    and every other in 0..@supplies.size {
+      if @ledger.is_usable(@supplies, other, @now) {
+        not is_ahead(@order, @supplies, other, supply)
+      }
     }
 }
 
