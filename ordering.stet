@@ -46,7 +46,7 @@ fn ranks_of<Key: Ordered + Copy>(take keys: List<Key>) -> List<Int> {
   prove is_sorted_by_key(positions, ties, given)
 
   ranks = rank_runs(positions, ties)
-  proof all_runs_follow_keys(ranks, positions, ties, given, given.size)
+  proof all_runs_follow_keys(ranks, positions, ties, given)
   ranks
 }
 

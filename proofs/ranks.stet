@@ -40,6 +40,7 @@ spec fn is_sorted_by_key<Key: Exact + Ordered>(
     }
 }
 
+// The ranks of the first `done` positions compare as their keys do, by induction on `done`.
 proof fn runs_follow_keys<Key: Exact + Ordered>(
   ranks: [Int],
   positions: [Size],
@@ -61,17 +62,17 @@ proof fn runs_follow_keys<Key: Exact + Ordered>(
   if done > 0 { runs_follow_keys(ranks, positions, ties, keys, done - 1) }
 }
 
+// Once every position has its rank, the ranks compare as the keys do.
 proof fn all_runs_follow_keys<Key: Exact + Ordered>(
   ranks: [Int],
   positions: [Size],
   ties: [Bool],
   keys: [Key],
-  done: Int,
 ) {
-  require is_sorted_by_key(positions, ties, keys), are_runs_ranked(ranks, positions, ties, done)
-  require done == keys.size
+  require is_sorted_by_key(positions, ties, keys)
+  require are_runs_ranked(ranks, positions, ties, positions.size)
 
   claim are_ranks_of(ranks, keys)
 
-  runs_follow_keys(ranks, positions, ties, keys, done)
+  runs_follow_keys(ranks, positions, ties, keys, positions.size)
 }
