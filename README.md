@@ -192,4 +192,4 @@ These hold when you carry stock and waiting demands into a second period, if the
 
 The tests also compare `zip` with a slow model that goes day by day and hands out one unit at a time.
 
-The scripts in slow/ publish the package, and the larger of those libraries. They take several minutes, and `stet test --scripts` leaves them out, so run each from this folder after you change the code or its proofs.
+If you're changing the package, read [MAINTAINING.md](MAINTAINING.md).

@@ -21,8 +21,8 @@ fn drawing_order(supplies: [Supply], order: Order) -> List<Size> {
 
 // Returns how many of the keys are lower than each one.
 //
-// A library that imports this can't use claims to show that an index in generic code is in range.
-// So each key is sorted along with its position, and `rank_runs` does the indexing by position.
+// Importers need this to leave the indexing by position to `rank_runs` (MAINTAINING.md, constraints
+// 1 and 4). That page also explains why `stet prove` says "Not proved" of the steps here.
 fn ranks_of<Key: Ordered + Copy>(take keys: List<Key>) -> List<Int> {
   claim are_ranks_of(result, old keys)
 
@@ -93,8 +93,7 @@ fn sort_positions(edit positions: List<Size>, keys: [Int]) {
     }
   }
 
-  // The keys are looked up first. An index in the sort's closure is only proved where the sort is
-  // called, so a library that never gets here couldn't be published.
+  // Importers need the keys to be looked up outside the sort (MAINTAINING.md, constraint 2).
   var entries = positions.map(position => (keys[position], position))
   entries.sort_by_int(entry => entry.0)
   positions = entries.map(entry => entry.1)

@@ -1,11 +1,9 @@
-// The terms that the sorts and the shelf use in a `proved require`. Importers have to prove those,
-// so these can't be in proofs/. Like the terms in proofs/invariants.stet, they mustn't call our
-// code.
+// The terms that the sorts and the walk use in a `proved require`. Importers need them to stay out
+// of proofs/, and not to call our code (MAINTAINING.md, constraints 5 and 6).
 
 part of allot
 
-// The count isn't a Size. That would put a limit on the lemmas that use this, and importers
-// couldn't then rely on them.
+// Importers need the count to be an Int, and not a Size (MAINTAINING.md, constraint 7).
 spec fn has_each_position(positions: [Size], count: Int) -> Bool {
   positions.size == count
     and (every position in positions { position < count })

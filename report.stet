@@ -9,7 +9,7 @@ fn report(take ledger: Ledger, supplies: [Supply], demands: [Demand], closing: T
   claim result.portions == old ledger.portions and result.as_of == closing
   claim result.is_traceable() and result.judges_waiting(demands)
 
-  // This isn't a `proved require`, since an importer's release would then refuse `must not panic`.
+  // Importers need this condition not to be a `proved require` (MAINTAINING.md, constraint 3).
   claim if (old ledger).tracks_expiry(supplies) { result.judges_expiry(supplies) }
   claim result.demands.size == old ledger.needed.size
   claim every at, outcome in result.demands {

@@ -1,7 +1,5 @@
-// What holds between the steps of a walk. Only the proofs use these.
-//
-// They mustn't call our code, even a function as small as `is_lower`. An importer's proof would
-// assume that such a call returns, and its release would then refuse `must not panic`.
+// What holds between the steps of a walk. Only the proofs use these. Importers need them not to
+// call our code (MAINTAINING.md, constraint 6).
 
 part of allot
 

@@ -1,8 +1,7 @@
 // Why the ranks that `ranks_of` gives compare as their keys do. Only the proofs use these.
 //
-// An importer's release proves what `rank_runs` requires again for its own types of key, to show
-// that no index is out of range. So that says nothing about keys, since `<` is slow to prove things
-// about, and too hard for some types.
+// `rank_runs` shows that each run of ties shares a rank, and knows nothing of keys (MAINTAINING.md,
+// constraint 4). The lemmas here join that to the fact that the positions are sorted by key.
 
 part of allot
 
